@@ -1,0 +1,70 @@
+// A witness parks updates, in no order, until it hears that they are backed up.
+import ./cart { CartId, Update }
+import ./messages { Epoch, Message, ToWitness }
+
+pub type Witness {
+  pub readonly index: Size,
+  pub readonly epoch: Epoch = 0,
+  pub readonly is_frozen: Bool = false,
+  pub readonly held: Map<CartId, Update> = Map(),
+}
+  // A witness never holds two updates of one cart.
+  claim every cart, update in @held { update.cart == cart }
+
+pub fn Witness.new(index: Size) -> Witness { Witness { index } }
+
+pub fn Witness.holds(self, update: Update) -> Bool { @held.get(update.cart) == update }
+
+pub fn Witness.receive(edit self, message: ToWitness) -> List<Message> {
+  match message {
+    :store(update) => @store(update)
+    :freeze(epoch) => @freeze(epoch)
+    :release(epoch, updates) => {
+      @release(epoch, updates)
+      []
+    }
+  }
+}
+
+// Without this reminder, one lost release would keep a cart on the slow path for good.
+pub fn Witness.tick(self) -> List<Message> {
+  if @held.is_empty() { return [] }
+  [:to_primary(:still_holding(@index, @held.values()))]
+}
+
+fn Witness.store(edit self, update: Update) -> List<Message> {
+  claim every other: Update {
+    if (old self).holds(other) { @holds(other) }
+  }
+
+  claim if old @is_frozen { identical(self, old self) }
+
+  if @is_frozen { return [] }
+  if @held.has(update.cart) and not @holds(update) { return [:to_shopper(:conflicted(update))] }
+  @held[update.cart] = update
+  [:to_shopper(:stored(update, @epoch, @index))]
+}
+
+fn Witness.freeze(edit self, epoch: Epoch) -> List<Message> {
+  if epoch > @epoch {
+    @epoch = epoch
+    @is_frozen = true
+  }
+
+  if epoch < @epoch or not @is_frozen { return [] }
+  [:to_primary(:frozen(epoch, @index, @held.values()))]
+}
+
+// A new epoch doesn't empty the witness: what was replayed is still in danger until it's backed up.
+fn Witness.release(edit self, epoch: Epoch, updates: [Update]) {
+  claim every update: Update {
+    if (old self).holds(update) { @holds(update) or updates.has(update) }
+  }
+
+  if epoch < @epoch { return }
+  @epoch = epoch
+  @is_frozen = false
+  for update in updates {
+    if @holds(update) { @held.swap_remove(update.cart) }
+  }
+}
