@@ -1,15 +1,25 @@
 // All that nodes say to each other. Any message may be lost, repeated, or arrive late.
-import ./cart { Update }
+import ./cart { CartId, RequestId, Update }
+import ./ledger { Snapshot, Version }
 
 // Counts primaries. The first has epoch 0, and each replacement has the next.
 pub type Epoch = Size
 
+pub data Read { id: RequestId, cart: CartId }
+
 pub type Message =
   | to_primary(ToPrimary)  // This goes to whichever node is the primary when it arrives.
   | to_witness(Size, ToWitness)
+  | to_backup(Size, ToBackup)
   | to_shopper(ToShopper)  // This goes to the shopper whose request it answers.
 
 pub type ToPrimary =
+  // From shoppers
+  | execute(Update)
+  | show(Read)
+  // From backups
+  | copied(epoch: Epoch, backup: Size, version: Version)
+  // From witnesses
   | still_holding(witness: Size, updates: List<Update>)
   | frozen(epoch: Epoch, witness: Size, updates: List<Update>)
 
@@ -18,4 +28,14 @@ pub type ToWitness =
   | freeze(Epoch)
   | release(Epoch, List<Update>)  // This epoch's primary is serving, and these are backed up.
 
-pub type ToShopper = stored(update: Update, epoch: Epoch, witness: Size) | conflicted(Update)
+pub type ToBackup = | append(epoch: Epoch, from: Version, updates: List<Update>)
+
+pub type ToShopper =
+  // From witnesses
+  | stored(update: Update, epoch: Epoch, witness: Size)
+  // From witnesses or the primary
+  | conflicted(Update)
+  // From the primary
+  | executed(Update, Epoch)
+  | backed_up(Update)
+  | shown(Read, Snapshot)
