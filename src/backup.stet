@@ -14,6 +14,7 @@ pub fn Backup.new(index: Size) -> Backup { Backup { index } }
 pub fn Backup.receive(edit self, message: ToBackup) -> List<Message> {
   match message {
     :append(epoch, from, updates) => @append(epoch, from, updates)
+    :fetch(epoch) => [:to_primary(:fetched(epoch, @log))]
   }
 }
 

@@ -22,3 +22,9 @@ test "a new primary's log replaces the old one, whose late batches are then igno
   expect backup.receive(:append(0, 0, [scarf, sled, cleared])) == []
   expect backup.log == [sled]
 }
+
+test "a replacement can fetch the log" {
+  var backup = Backup(0)
+  _ = backup.receive(:append(0, 0, [scarf]))
+  expect backup.receive(:fetch(1)) == [:to_primary(:fetched(1, [scarf]))]
+}

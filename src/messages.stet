@@ -19,6 +19,7 @@ pub type ToPrimary =
   | show(Read)
   // From backups
   | copied(epoch: Epoch, backup: Size, version: Version)
+  | fetched(epoch: Epoch, log: List<Update>)
   // From witnesses
   | still_holding(witness: Size, updates: List<Update>)
   | frozen(epoch: Epoch, witness: Size, updates: List<Update>)
@@ -28,7 +29,9 @@ pub type ToWitness =
   | freeze(Epoch)
   | release(Epoch, List<Update>)  // This epoch's primary is serving, and these are backed up.
 
-pub type ToBackup = | append(epoch: Epoch, from: Version, updates: List<Update>)
+pub type ToBackup =
+  | append(epoch: Epoch, from: Version, updates: List<Update>)
+  | fetch(Epoch)  // A replacement primary asks for the log.
 
 pub type ToShopper =
   // From witnesses

@@ -1,14 +1,27 @@
 // The primary puts updates in order, answers at once where it may, and copies its log to backups.
+// A replacement first takes the log of one backup, and then replays one frozen witness on top.
 import ./cart { Update }
 import ./ledger { Ledger, Version }
 import ./messages { Epoch, Message, Read, ToPrimary, ToShopper }
+
+// How long a replacement asks one witness to freeze before it tries the next.
+const ticks_per_witness = 5
+
+pub type Phase =
+  | fetching_log
+  | freezing(ticks: Size)
+  | serving(Replay?)  // The first primary had nothing to replay.
+
+// What a replacement found at the witness: `restored` are the updates that the backup lacked.
+pub data Replay { witness: Size, held_count: Size, restored: List<Update> }
 
 // A reply that may leave once the log is backed up as far as `version`.
 pub data Waiting { version: Version, reply: ToShopper }
 
 pub type Primary {
   pub readonly epoch: Epoch = 0,
-  pub readonly witness_count: Size,
+  pub readonly phase: Phase = :serving(none),
+  pub readonly witness_count: NodeCount,
   pub readonly ledger: Ledger = Ledger(),
   pub readonly copied: List<Version>,   // How much of the log each backup has confirmed.
   pub readonly backed_up: Version = 0,  // How much of it they have all confirmed.
@@ -21,18 +34,67 @@ pub fn Primary.new(witness_count: NodeCount, backup_count: NodeCount) -> Primary
   Primary { witness_count, copied: List.filled(backup_count, 0) }
 }
 
+// The node that takes over when this one has crashed. It knows only the cluster's shape.
+pub fn Primary.replacement(self) -> Primary {
+  Primary {
+    epoch: @epoch + 1,
+    phase: :fetching_log,
+    witness_count: @witness_count,
+    copied: List.filled(@copied.size, 0),
+  }
+}
+
 pub fn Primary.receive(edit self, message: ToPrimary) -> List<Message> {
+  match @phase {
+    :serving(_) => return @serve(message)
+    :fetching_log => if message is :fetched(epoch, log) and epoch == @epoch { @adopt(log) }
+    :freezing(_) => if message is :frozen(epoch, witness, held) and epoch == @epoch {
+      @replay(witness, held)
+    }
+  }
+
+  []
+}
+
+pub fn Primary.tick(edit self) -> List<Message> {
+  match @phase {
+    :serving(_) => @batches()
+    :fetching_log =>
+      List.filled_by(@copied.size, backup => Message.to_backup(backup, :fetch(@epoch)))
+    :freezing(ticks) => {
+      @phase = :freezing(ticks + 1)
+      [:to_witness((@epoch + ticks / ticks_per_witness) % @witness_count, :freeze(@epoch))]
+    }
+  }
+}
+
+// Any backup will do, since an update only counts as backed up once they all have it.
+fn Primary.adopt(edit self, log: [Update]) {
+  @ledger.replay(log)
+  @phase = :freezing(0)
+}
+
+// Any witness will do too, since an update is only acknowledged early once they all have it.
+// None of the recovered log counts as backed up yet, so reads of it wait.
+fn Primary.replay(edit self, witness: Size, held: [Update]) {
+  fetched = @ledger.log.size
+  @ledger.replay(held)
+  @phase =
+    :serving(Replay { witness, held_count: held.size, restored: copy @ledger.log[fetched..] })
+}
+
+fn Primary.serve(edit self, message: ToPrimary) -> List<Message> {
   match message {
     :execute(update) => @execute(update)
     :show(request) => @show(request)
     :copied(epoch, backup, version) if epoch == @epoch => @confirm(backup, version)
     :still_holding(witness, updates) => @release_again(witness, updates)
-    else => []
+    :copied(_, _, _) | :fetched(_, _) | :frozen(_, _, _) => []
   }
 }
 
 // Sends each backup all that it hasn't confirmed, which both batches and retries.
-pub fn Primary.tick(edit self) -> List<Message> {
+fn Primary.batches(self) -> List<Message> {
   var batches = List<Message>()
   for backup, from in @copied {
     if from < @ledger.log.size {

@@ -63,3 +63,56 @@ test "a witness that missed a release gets another, of only what's backed up" {
   _ = primary.back_up(1)
   expect primary.receive(:still_holding(0, [scarf, sled])) == [:to_witness(0, :release(0, [scarf]))]
 }
+
+fn having_fetched(log: [Update]) -> Primary {
+  var primary = having_executed([cleared]).replacement()
+  expect primary.tick() == [:to_backup(0, :fetch(1)), :to_backup(1, :fetch(1))]
+  _ = primary.receive(:fetched(1, copy log))
+  primary
+}
+
+test "a replacement replays only what the backup lacks" {
+  var primary = having_fetched([scarf])
+  _ = primary.receive(:frozen(1, 0, [sled, scarf]))
+  expect primary.ledger.log == [scarf, sled]
+  expect primary.phase == :serving(Replay { witness: 0, held_count: 2, restored: [sled] })
+
+  // A second witness's contents might not commute with the first's.
+  _ = primary.receive(:frozen(1, 1, [cleared]))
+  expect primary.ledger.log == [scarf, sled]
+}
+
+test "a replacement serves nobody, and releases nothing, until it has replayed" {
+  var primary = having_fetched([])
+  message: ToPrimary = each(:execute(scarf), :show(look), :still_holding(0, [scarf]))
+  expect primary.receive(message) == []
+  expect primary.ledger.log == [] and primary.waiting == []
+}
+
+test "a replacement ignores answers that were meant for an earlier primary" {
+  var primary = having_fetched([]).replacement()
+  _ = primary.receive(:fetched(1, []))
+  expect primary.phase == :fetching_log
+
+  _ = primary.receive(:fetched(2, [scarf]))
+  _ = primary.receive(:frozen(1, 0, []))
+  expect primary.phase is :freezing(_)
+
+  _ = primary.receive(:frozen(2, 0, []))
+  for backup in 0..2 { _ = primary.receive(:copied(1, backup, 1)) }
+  expect primary.backed_up == 0
+}
+
+test "a read of a replayed update waits until it's backed up" {
+  var primary = having_fetched([])
+  _ = primary.receive(:frozen(1, 0, [scarf]))
+  expect primary.receive(:show(look)) == []
+  expect primary.back_up(1)[0] is :to_shopper(:shown(_, _))
+}
+
+test "a replacement asks one witness, and moves on if it stays silent" {
+  var primary = Primary(2, 1).replacement()
+  _ = primary.receive(:fetched(1, []))
+  for _ in 0..ticks_per_witness { expect primary.tick() == [:to_witness(1, :freeze(1))] }
+  expect primary.tick() == [:to_witness(0, :freeze(1))]
+}
