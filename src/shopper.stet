@@ -1,0 +1,107 @@
+// A shopper's client makes one request at a time, and decides when it counts as acknowledged.
+import ./cart { CartId, Change, RequestId, Update }
+import ./ledger { Snapshot }
+import ./messages { Epoch, Message, Read, ToShopper }
+
+const ticks_per_retry = 10
+
+pub type Wish = change(CartId, Change) | look(CartId)
+
+pub type Task = idle | updating(Attempt) | reading(Read)
+
+// An update, and what has been heard of it so far.
+pub data Attempt {
+  update: Update,
+  executed_in: Epoch? = none,
+  stored_in: List<Epoch?>,  // One for each witness.
+  has_conflicted: Bool = false,
+}
+
+pub type Route =
+  | fast      // The primary and every witness had it, so it didn't wait for backups.
+  | conflict  // It met another update of its cart, and waited for backups.
+  | fallback  // An answer was lost or late, and the backups were quicker.
+
+pub type Outcome = acknowledged(Update, Route) | seen(Read, Snapshot)
+
+pub type Shopper {
+  pub readonly index: Size,
+  pub readonly witness_count: Size,
+  pub readonly task: Task = :idle,
+  request_count: Size = 0,
+  ticks_waited: Size = 0,
+}
+
+pub fn Shopper.new(index: Size, witness_count: Size) -> Shopper { Shopper { index, witness_count } }
+
+pub fn Shopper.begin(edit self, wish: Wish) -> List<Message> {
+  require @task is :idle
+
+  id = RequestId { shopper: @index, number: @request_count }
+  @request_count += 1
+  @ticks_waited = 0
+  @task = match wish {
+    :change(cart, change) => :updating(Attempt {
+      update: Update { id, cart, change },
+      stored_in: List.filled(@witness_count, none),
+    })
+    :look(cart) => :reading(Read { id, cart })
+  }
+
+  @requests()
+}
+
+pub fn Shopper.tick(edit self) -> List<Message> {
+  @ticks_waited += 1
+  if @ticks_waited % ticks_per_retry == 0 { @requests() } else { [] }
+}
+
+// Returns how the request ended, if this message ends it.
+pub fn Shopper.receive(edit self, message: ToShopper) -> Outcome? {
+  outcome: Outcome? = match edit @task {
+    :idle => none
+    :updating(attempt) => attempt.hear(message)
+    :reading(request) => if message is :shown(answered, snapshot) and answered == request {
+      :seen(request, snapshot)
+    } else {
+      none
+    }
+  }
+
+  if outcome is not none { @task = :idle }
+  outcome
+}
+
+fn Shopper.requests(self) -> List<Message> {
+  match @task {
+    :idle => []
+    :reading(request) => [:to_primary(:show(request))]
+    :updating(attempt) => {
+      var sent = List.filled_by(
+        @witness_count,
+        witness => Message.to_witness(witness, :store(attempt.update)),
+      )
+      sent.push(:to_primary(:execute(attempt.update)))
+      sent
+    }
+  }
+}
+
+fn Attempt.hear(edit self, message: ToShopper) -> Outcome? {
+  match message {
+    :stored(update, epoch, witness) if update == @update => @stored_in[witness] = epoch
+    :executed(update, epoch) if update == @update => @executed_in = epoch
+    :conflicted(update) if update == @update => @has_conflicted = true
+    :backed_up(update) if update == @update =>
+      return :acknowledged(update, if @has_conflicted { :conflict } else { :fallback })
+    else => return none
+  }
+
+  if @is_witnessed() { :acknowledged(@update, :fast) } else { none }
+}
+
+// The epochs have to agree. A dead primary's answer, with witnesses that stored the update after
+// the replay, would acknowledge an update that the replacement has never seen.
+fn Attempt.is_witnessed(self) -> Bool {
+  @executed_in is some(epoch) and @stored_in.all(stored => stored == epoch)
+}
