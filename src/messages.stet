@@ -42,3 +42,22 @@ pub type ToShopper =
   | executed(Update, Epoch)
   | backed_up(Update)
   | shown(Read, Snapshot)
+
+pub type Node = primary | witness(Size) | backup(Size) | shopper(Size)
+
+pub fn Message.recipient(self) -> Node {
+  match self {
+    :to_primary(_) => :primary
+    :to_witness(index, _) => :witness(index)
+    :to_backup(index, _) => :backup(index)
+    :to_shopper(body) => :shopper(body.request().shopper)
+  }
+}
+
+pub fn ToShopper.request(self) -> RequestId {
+  match self {
+    :stored(update, _, _) | :conflicted(update) | :executed(update, _) | :backed_up(update) =>
+      update.id
+    :shown(request, _) => request.id
+  }
+}

@@ -1,0 +1,124 @@
+// An adversary drives a small cluster, and may deliver any message at any time, or again, or never.
+import random
+import ./cart { Change, Update }
+
+type Adversary {
+  cluster: Cluster,
+  in_flight: List<Message> = [],
+  acknowledged: List<Update> = [],
+  // For each shopper, how many updates had been acknowledged when its request began.
+  known: Map<Size, Size> = Map(),
+}
+
+fn Adversary.begin(edit self, index: Size, wish: Wish) {
+  if @cluster.shoppers[index].task is not :idle { return }
+  @known[index] = @acknowledged.size
+  @in_flight += @cluster.begin(index, wish)
+}
+
+fn Adversary.deliver(edit self, message: Message) {
+  reaction = @cluster.deliver(message)
+  @in_flight += reaction.sent
+  outcome = reaction.outcome else return
+  @check_outcome(outcome)
+  if outcome is :acknowledged(update, _) { @acknowledged.push(update) }
+}
+
+fn Adversary.earlier_updates(self, index: Size, cart_id: Size) -> List<Update> {
+  @acknowledged[..@known[index]].filter(update => update.cart == cart_id)
+}
+
+fn Adversary.check_outcome(self, outcome: Outcome) {
+  match outcome {
+    :acknowledged(update, route) =>
+      expect route is :fast or @cluster.backups.all(each => each.log.has(update))
+    :seen(request, snapshot) => for each in @cluster.backups {
+      shown = each.log[..snapshot.version].filter(update => update.cart == request.cart)
+      expect @earlier_updates(request.id.shopper, request.cart).all(update => shown.has(update))
+
+      var scarves = 0
+      for update in shown {
+        scarves = if update.change is :clear { 0 } else { scarves + 1 }
+      }
+
+      expect snapshot.contents.quantity(:scarf) == scarves
+    }
+  }
+}
+
+fn Adversary.check_survival(self) {
+  for update in @acknowledged {
+    expect @cluster.backups.all(each => each.log.has(update))
+      or @cluster.witnesses.all(each => each.holds(update))
+    if @cluster.primary.phase is :serving(_) {
+      expect @cluster.primary.ledger.log.count(each => each == update) == 1
+    }
+  }
+}
+
+fn Adversary.act(edit self, edit rng: random.Rng) {
+  change: Change = if rng.chance(0.8) { :add(:scarf, 1) } else { :clear }
+  match rng.below(100) {
+    0 => @cluster.crash_primary()
+    1..=6 => @begin(rng.below(3), :change(rng.below(3), change))
+    7..=8 => @begin(rng.below(3), :look(rng.below(3)))
+    9..=16 => @in_flight += @cluster.tick(:primary)
+    17..=18 => @in_flight += @cluster.tick(:witness(rng.below(@cluster.witnesses.size)))
+    19..=36 => @in_flight += @cluster.tick(:shopper(rng.below(3)))
+    else => if not @in_flight.is_empty() {
+      // Favoring recent messages keeps the cluster moving, and leaves a few to arrive very late.
+      oldest = if rng.chance(0.9) { max(@in_flight.size - 3, 0) } else { 0 }
+      message = @in_flight.remove(rng.between(oldest, @in_flight.size - 1))
+      if rng.chance(0.15) { @in_flight.insert(0, message) }
+      if rng.chance(0.95) { @deliver(message) }
+    }
+  }
+}
+
+type Few = Int where 1 <= it <= 3
+
+test "no schedule loses or repeats an update, or shows a stale or unsafe cart" (
+  seed: Int,
+  witnesses: Few,
+  backups: Few,
+) {
+  var adversary = Adversary { cluster: Cluster(witnesses, backups, 3) }, rng = random.new(seed)
+  for _ in 0..1500 {
+    adversary.act(edit rng)
+    adversary.check_survival()
+  }
+}
+
+fn Adversary.deliver_all(edit self, is_chosen: fn(Message) -> Bool) {
+  while @in_flight.find_where(is_chosen) is some(at) { @deliver(@in_flight.remove(at)) }
+}
+
+fn Adversary.recover(edit self) {
+  @cluster.crash_primary()
+  while @cluster.primary.phase is not :serving(_) {
+    for request in @cluster.tick(:primary) {
+      for reply in @cluster.deliver(request).sent { @deliver(reply) }
+    }
+  }
+}
+
+test "a fast update survives two crashes, though no backup has seen it" {
+  var adversary = Adversary { cluster: Cluster(3, 2, 1) }
+  adversary.begin(0, :change(0, :add(:scarf, 1)))
+  adversary.deliver_all(_ => true)
+  expect adversary.acknowledged.size == 1
+
+  adversary.recover()
+  adversary.recover()
+  expect adversary.cluster.backups.all(each => each.log.is_empty())
+  expect adversary.cluster.primary.ledger.log == adversary.acknowledged
+}
+
+test "an update that reaches the witnesses after the freeze isn't acknowledged" {
+  var adversary = Adversary { cluster: Cluster(3, 2, 1) }
+  adversary.begin(0, :change(0, :add(:scarf, 1)))
+  adversary.deliver_all(message => message is not :to_witness(_, _))
+  adversary.recover()
+  adversary.deliver_all(_ => true)
+  expect adversary.acknowledged == []
+}
