@@ -1,6 +1,6 @@
 // The primary puts updates in order, answers at once where it may, and copies its log to backups.
 // A replacement first takes the log of one backup, and then replays one frozen witness on top.
-import ./cart { Update }
+import ./cart { Contents, Update }
 import ./ledger { Ledger, Version }
 import ./messages { Epoch, Message, Read, ToPrimary, ToShopper }
 
@@ -13,7 +13,8 @@ pub type Phase =
   | serving(Replay?)  // The first primary had nothing to replay.
 
 // What a replacement found at the witness: `restored` are the updates that the backup lacked.
-pub data Replay { witness: Size, held_count: Size, restored: List<Update> }
+pub data Replay { witness: Size, held_count: Size, restored: List<Restored> }
+pub data Restored { update: Update, contents: Contents }
 
 // A reply that may leave once the log is backed up as far as `version`.
 pub data Waiting { version: Version, reply: ToShopper }
@@ -79,8 +80,12 @@ fn Primary.adopt(edit self, log: [Update]) {
 fn Primary.replay(edit self, witness: Size, held: [Update]) {
   fetched = @ledger.log.size
   @ledger.replay(held)
-  @phase =
-    :serving(Replay { witness, held_count: held.size, restored: copy @ledger.log[fetched..] })
+  restored = @ledger.log[fetched..].map(update => Restored {
+    update,
+    contents: @ledger.snapshot(update.cart).contents,
+  })
+
+  @phase = :serving(Replay { witness, held_count: held.size, restored })
 }
 
 fn Primary.serve(edit self, message: ToPrimary) -> List<Message> {

@@ -75,7 +75,9 @@ test "a replacement replays only what the backup lacks" {
   var primary = having_fetched([scarf])
   _ = primary.receive(:frozen(1, 0, [sled, scarf]))
   expect primary.ledger.log == [scarf, sled]
-  expect primary.phase == :serving(Replay { witness: 0, held_count: 2, restored: [sled] })
+  expect primary.phase is :serving(some(Replay { witness: 0, held_count: 2, restored: [only] }))
+    and only.update == sled
+    and "{only.contents}" == "sled x1"
 
   // A second witness's contents might not commute with the first's.
   _ = primary.receive(:frozen(1, 1, [cleared]))

@@ -24,6 +24,13 @@ pub type Route =
 
 pub type Outcome = acknowledged(Update, Route) | seen(Read, Snapshot)
 
+pub fn Outcome.request(self) -> RequestId {
+  match self {
+    :acknowledged(update, _) => update.id
+    :seen(request, _) => request.id
+  }
+}
+
 pub type Shopper {
   pub readonly index: Size,
   pub readonly witness_count: Size,

@@ -51,5 +51,5 @@ test "one witness and one backup are enough to recover" {
   _ = simulation.run_until(100ms)
   expect simulation.cluster.primary.phase is :serving(some(replay))
     and replay.witness == 0
-    and replay.restored == [scarf]
+    and replay.restored.map(each => each.update) == [scarf]
 }

@@ -1,0 +1,163 @@
+// A holiday rush: shoppers change and read random carts while servers crash.
+import random
+import ./cart { CartId, Change, Item }
+import ./cluster { Cluster }
+import ./messages { Node }
+import ./network { Faults, Percent }
+import ./primary { NodeCount, Replay }
+import ./shopper { Outcome, Wish }
+import ./simulation { Simulation }
+
+const tick_length = 2ms
+const failover_time = 20ms
+const outage_time = 40ms
+
+type Positive = Size where it >= 1
+
+// Simulates a rush of cart updates with crashes, and reports the fast updates and recovered carts.
+pub data Settings {
+  seed: Int = 1,             // the same seed gives the same rush
+  updates: Size = 5000,      // cart updates in all
+  reads: Size = 1000,        // cart reads in all
+  shoppers: Positive = 20,   // shoppers who act at the same time
+  carts: Positive = 500,     // carts to choose from: fewer means more conflicts
+  witnesses: NodeCount = 3,  // witnesses, all of which a fast update needs
+  backups: NodeCount = 3,    // backups, all of which a slow update needs
+  crashes: Size = 2,         // crashes of the primary
+  outages: Size = 2,         // crashes of a witness or a backup
+  loss: Percent = 1,         // percentage of messages that are lost
+  repeats: Percent = 1,      // percentage that arrive twice
+  delays: Percent = 1,       // percentage that are held up
+} where loss < 100, "with --loss 100 no message arrives, so the rush would never end"
+
+// What the shoppers experienced.
+pub type Event = began(shopper: Size, cart: CartId) | ended(outcome: Outcome, latency: Duration)
+
+// `recovery` is none if the replacement crashed too before it could serve.
+pub data Crash { at: Duration, recovery: Recovery? = none }
+pub data Recovery { at: Duration, replay: Replay }
+pub data Outage { node: Node, from: Duration, until: Duration }
+
+pub type Rush {
+  pub readonly settings: Settings,
+  pub readonly simulation: Simulation,
+  pub readonly history: List<Event> = [],
+  pub readonly crashes: List<Crash> = [],
+  pub readonly outages: List<Outage> = [],
+  rng: random.Rng,
+  updates_left: Size,
+  reads_left: Size,
+  waiting_since: Map<Size, Duration> = Map(),  // By shopper.
+}
+
+// Runs until every request is answered, every crash has happened and the backups have caught up.
+pub fn run(settings: Settings) -> Rush {
+  cluster = Cluster(settings.witnesses, settings.backups, settings.shoppers)
+  faults = Faults { loss: settings.loss, repeats: settings.repeats, delays: settings.delays }
+  var rush = Rush {
+    settings,
+    simulation: Simulation(cluster, faults, random.stream(settings.seed, 0)),
+    rng: random.stream(settings.seed, 1),
+    updates_left: settings.updates,
+    reads_left: settings.reads,
+  }
+
+  while not rush.is_over() {
+    rush.start_requests()
+    rush.crash_primary_if_due()
+    rush.start_outage_if_due()
+    rush.run_tick()
+    rush.note_recovery()
+  }
+
+  rush
+}
+
+fn Rush.is_over(self) -> Bool {
+  primary = @simulation.cluster.primary
+  @requests_left() == 0
+    and @waiting_since.is_empty()
+    and @crashes.size == @settings.crashes
+    and @outages.size == @settings.outages
+    and primary.phase is :serving(_)
+    and primary.backed_up == primary.ledger.log.size
+}
+
+fn Rush.requests_left(self) -> Int { @updates_left + @reads_left }
+
+fn Rush.start_requests(edit self) {
+  for shopper in 0..@settings.shoppers {
+    if @requests_left() == 0 { return }
+    if @waiting_since.has(shopper) or @rng.chance(0.5) { continue }
+    cart = @rng.below(@settings.carts)
+    wish = @next_wish(cart)
+    @simulation.begin(shopper, wish)
+    @waiting_since[shopper] = @simulation.now()
+    @history.push(:began(shopper, cart))
+  }
+}
+
+fn Rush.next_wish(edit self, cart: CartId) -> Wish {
+  if @rng.below(@requests_left()) < @reads_left {
+    @reads_left -= 1
+    return :look(cart)
+  }
+
+  @updates_left -= 1
+  :change(cart, random_change(edit @rng))
+}
+
+fn random_change(edit rng: random.Rng) -> Change {
+  item = Item.all[rng.below(Item.all.size)]
+  match rng.below(10) {
+    0 => :clear
+    1..=2 => :remove(item)
+    else => :add(item, u8(rng.between(1, 3)))
+  }
+}
+
+// Spreads the planned crashes evenly over the requests. Each strikes a random few ticks after its
+// turn, so that when they come close together, some interrupt a recovery.
+fn Rush.is_crash_due(edit self, done: Size, planned: Size) -> Bool {
+  total = @settings.updates + @settings.reads
+  started = total - @requests_left()
+  done < planned and i128(started) * (planned + 1) >= i128(total) * (done + 1) and @rng.chance(0.25)
+}
+
+fn Rush.crash_primary_if_due(edit self) {
+  if @simulation.is_up(:primary) and @is_crash_due(@crashes.size, @settings.crashes) {
+    @simulation.crash(:primary, failover_time)
+    @crashes.push(Crash { at: @simulation.now() })
+  }
+}
+
+fn Rush.start_outage_if_due(edit self) {
+  if not @is_crash_due(@outages.size, @settings.outages) { return }
+  node: Node = if @rng.chance(0.5) {
+    :witness(@rng.below(@settings.witnesses))
+  } else {
+    :backup(@rng.below(@settings.backups))
+  }
+
+  if @simulation.is_up(node) {
+    now = @simulation.now()
+    @simulation.crash(node, outage_time)
+    @outages.push(Outage { node, from: now, until: now + outage_time })
+  }
+}
+
+fn Rush.run_tick(edit self) {
+  @simulation.tick()
+  deadline = @simulation.now() + tick_length
+  while @simulation.next_outcome(deadline) is some(outcome) {
+    began =
+      @waiting_since.swap_remove(outcome.request().shopper) else panic("a request ends only once")
+    @history.push(:ended(outcome, @simulation.now() - began))
+  }
+}
+
+fn Rush.note_recovery(edit self) {
+  :serving(some(replay)) = @simulation.cluster.primary.phase else return
+  edit crash = @crashes[@crashes.size - 1]
+  if crash.recovery is none { crash.recovery = Recovery { at: @simulation.now(), replay } }
+}
