@@ -1,0 +1,77 @@
+// Checks what shoppers were told against the final log. It uses none of the nodes' rules.
+import ./cart { CartId, Contents, Update }
+import ./ledger { Snapshot, Version }
+import ./rush { Event, Rush }
+
+pub table Violation | message: LogLine {
+  diverged          | "a backup's log differs from the primary's"
+  repeated          | "an update was applied twice"
+  lost              | "an acknowledged update was lost"
+  unacknowledged    | "an update was applied, and never acknowledged"
+  reordered         | "a request missed an update that was acknowledged or seen before it began"
+  misread           | "a read showed a cart that didn't survive"
+}
+
+pub fn check(rush: Rush) {
+  cluster = rush.simulation.cluster
+  log = cluster.primary.ledger.log
+  if cluster.backups.any(backup => backup.log != log) { fail Violation.diverged }
+  check_history(rush.history, log)
+}
+
+fn check_history(history: [Event], log: [Update]) {
+  var unclaimed = versions_of(log)
+  contents = contents_after_each(log)
+
+  // The newest version of each cart that anyone has been told of, and what that was when each
+  // shopper's request began.
+  var told = Map<CartId, Version>(), floors = Map<Size, Version>()
+  for event in history {
+    match event {
+      :began(shopper, cart) => floors[shopper] = told.get_or_insert(cart, 0)
+      :ended(outcome, _) => {
+        (cart, version) = match outcome {
+          :acknowledged(update, _) =>
+            (update.cart, unclaimed.swap_remove(update) else fail Violation.lost)
+          :seen(request, snapshot) => {
+            if not has_survived(snapshot, request.cart, log, contents) { fail Violation.misread }
+            (request.cart, snapshot.version)
+          }
+        }
+
+        if version < floors[outcome.request().shopper] { fail Violation.reordered }
+        told[cart] = max(told[cart], version)
+      }
+    }
+  }
+
+  if not unclaimed.is_empty() { fail Violation.unacknowledged }
+}
+
+fn versions_of(log: [Update]) -> Map<Update, Version> {
+  var versions = Map<Update, Version>()
+  for at, update in log {
+    if versions.has(update) { fail Violation.repeated }
+    versions[update] = at + 1
+  }
+
+  versions
+}
+
+// For each update in the log, what its cart held just after it.
+fn contents_after_each(log: [Update]) -> List<Contents> {
+  var carts = Map<CartId, Contents>(), after = List<Contents>()
+  for update in log {
+    edit contents = carts.get_or_insert(update.cart, Contents {})
+    contents.apply(update.change)
+    after.push(contents)
+  }
+
+  after
+}
+
+fn has_survived(snapshot: Snapshot, cart: CartId, log: [Update], contents: [Contents]) -> Bool {
+  if snapshot.version == 0 { return snapshot.contents == Contents {} }
+  at = snapshot.version - 1
+  at < log.size and log[at].cart == cart and contents[at] == snapshot.contents
+}
