@@ -29,7 +29,7 @@ pub type Primary {
   pub readonly waiting: List<Waiting> = [],
 }
 
-pub type NodeCount = Size where it >= 1
+pub type NodeCount = Int where 1 <= it <= Size.largest(), "must be from 1 to 2^56"
 
 pub fn Primary.new(witness_count: NodeCount, backup_count: NodeCount) -> Primary {
   Primary { witness_count, copied: List.filled(backup_count, 0) }

@@ -1,4 +1,5 @@
 // A holiday rush: shoppers change and read random carts while servers crash.
+import cli
 import random
 import ./cart { CartId, Change, Item }
 import ./cluster { Cluster }
@@ -12,15 +13,15 @@ const tick_length = 2ms
 const failover_time = 20ms
 const outage_time = 40ms
 
-type Positive = Size where it >= 1
+type Positive = Int where 1 <= it <= Size.largest(), "must be from 1 to 2^56"
 
 // Simulates a rush of cart updates with crashes, and reports the fast updates and recovered carts.
 pub data Settings {
   seed: Int = 1,             // the same seed gives the same rush
   updates: Size = 5000,      // cart updates in all
   reads: Size = 1000,        // cart reads in all
-  shoppers: Positive = 20,   // shoppers who act at the same time
-  carts: Positive = 500,     // carts to choose from: fewer means more conflicts
+  shoppers: Positive = 10,   // shoppers who act at the same time
+  carts: Positive = 200,     // carts to choose from: fewer means more conflicts
   witnesses: NodeCount = 3,  // witnesses, all of which a fast update needs
   backups: NodeCount = 3,    // backups, all of which a slow update needs
   crashes: Size = 2,         // crashes of the primary
@@ -28,7 +29,10 @@ pub data Settings {
   loss: Percent = 1,         // percentage of messages that are lost
   repeats: Percent = 1,      // percentage that arrive twice
   delays: Percent = 1,       // percentage that are held up
+  list_carts: Bool = false,  // also list every cart at the end
 } where loss < 100, "with --loss 100 no message arrives, so the rush would never end"
+
+pub Settings is cli.Cli
 
 // What the shoppers experienced.
 pub type Event = began(shopper: Size, cart: CartId) | ended(outcome: Outcome, latency: Duration)
@@ -44,6 +48,8 @@ pub type Rush {
   pub readonly history: List<Event> = [],
   pub readonly crashes: List<Crash> = [],
   pub readonly outages: List<Outage> = [],
+  planned_crashes: List<Int>,
+  planned_outages: List<Int>,
   rng: random.Rng,
   updates_left: Size,
   reads_left: Size,
@@ -54,10 +60,14 @@ pub type Rush {
 pub fn run(settings: Settings) -> Rush {
   cluster = Cluster(settings.witnesses, settings.backups, settings.shoppers)
   faults = Faults { loss: settings.loss, repeats: settings.repeats, delays: settings.delays }
+  requests = settings.updates + settings.reads
+  var rng = random.stream(settings.seed, 1)
   var rush = Rush {
     settings,
     simulation: Simulation(cluster, faults, random.stream(settings.seed, 0)),
-    rng: random.stream(settings.seed, 1),
+    planned_crashes: plan_crashes(settings.crashes, requests, edit rng),
+    planned_outages: plan_crashes(settings.outages, requests, edit rng),
+    rng,
     updates_left: settings.updates,
     reads_left: settings.reads,
   }
@@ -77,8 +87,8 @@ fn Rush.is_over(self) -> Bool {
   primary = @simulation.cluster.primary
   @requests_left() == 0
     and @waiting_since.is_empty()
-    and @crashes.size == @settings.crashes
-    and @outages.size == @settings.outages
+    and @planned_crashes.is_empty()
+    and @planned_outages.is_empty()
     and primary.phase is :serving(_)
     and primary.backed_up == primary.ledger.log.size
 }
@@ -116,23 +126,26 @@ fn random_change(edit rng: random.Rng) -> Change {
   }
 }
 
-// Spreads the planned crashes evenly over the requests. Each strikes a random few ticks after its
-// turn, so that when they come close together, some interrupt a recovery.
-fn Rush.is_crash_due(edit self, done: Size, planned: Size) -> Bool {
-  total = @settings.updates + @settings.reads
-  started = total - @requests_left()
-  done < planned and i128(started) * (planned + 1) >= i128(total) * (done + 1) and @rng.chance(0.25)
+// Picks when each crash is due, as the number of requests that are left. The soonest is last.
+fn plan_crashes(count: Size, requests: Int, edit rng: random.Rng) -> List<Int> {
+  List.filled_by(count, _ => rng.between(0, requests)).sorted()
+}
+
+// A crash strikes a random few ticks after it's due, so that close ones can interrupt a recovery.
+fn Rush.strikes(edit self, due: Int?) -> Bool {
+  due is some(requests) and @requests_left() <= requests and @rng.chance(0.25)
 }
 
 fn Rush.crash_primary_if_due(edit self) {
-  if @simulation.is_up(:primary) and @is_crash_due(@crashes.size, @settings.crashes) {
+  if @simulation.is_up(:primary) and @strikes(@planned_crashes.last()) {
+    @planned_crashes.pop()
     @simulation.crash(:primary, failover_time)
     @crashes.push(Crash { at: @simulation.now() })
   }
 }
 
 fn Rush.start_outage_if_due(edit self) {
-  if not @is_crash_due(@outages.size, @settings.outages) { return }
+  if not @strikes(@planned_outages.last()) { return }
   node: Node = if @rng.chance(0.5) {
     :witness(@rng.below(@settings.witnesses))
   } else {
@@ -141,6 +154,7 @@ fn Rush.start_outage_if_due(edit self) {
 
   if @simulation.is_up(node) {
     now = @simulation.now()
+    @planned_outages.pop()
     @simulation.crash(node, outage_time)
     @outages.push(Outage { node, from: now, until: now + outage_time })
   }

@@ -1,0 +1,68 @@
+import server/scenarios { CommandResult, run_command }
+
+const small = "--updates 40 --reads 10 --shoppers 4 --carts 12 --crashes 1 --outages 1"
+const verdict = "Audit passed: every update was kept exactly once, and no read was stale or undone."
+
+fn with_tool(scene: fn()) { scenarios.run(main, autostart: false, scene) }
+
+test "it reports the fast updates and the recovered carts" with scenarios {
+  expected = """
+    A rush of 154 ms with 4 shoppers, 12 carts, 3 witnesses, 3 backups (seed 1)
+
+                                     count    median   slowest
+    Fast updates                        32    3.5 ms   41.4 ms
+    Slow, after a conflict               6    7.3 ms   46.2 ms
+    Slow, after a missing answer         2   41.3 ms   41.3 ms
+    Reads                               10    3.0 ms   21.3 ms
+
+    The primary crashed at 96 ms, and its replacement was serving by 124 ms.
+    It froze witness 1, found 4 updates there, and recovered 4 carts.
+      cart 2 (remove mittens): candle x2, cocoa x2, puzzle x2
+      cart 8 (add sled x3): candle x2, mittens x2, sled x3
+      cart 9 (clear, acknowledged early): empty
+      cart 10 (remove candle, acknowledged early): cocoa x2
+
+    Backup 0 was down from 12 to 52 ms.
+
+    {verdict}
+
+    """
+  with_tool(() => {
+    expect run_command(small) == CommandResult { stdout: expected }
+  })
+}
+
+test "the final carts are listed on request" with scenarios {
+  with_tool(() => {
+    (_, listed) = run_command("{small} --list-carts").stdout.cut_text("Final carts\n")
+    expect listed is some(text) and text.count("  cart ") == 11  // Nobody updated cart 11.
+    expect listed is some(text)
+      and text.ends_with("  cart 9: sled x1\n  cart 10: cocoa x5\n\n{verdict}\n")
+  })
+}
+
+test "a rush may be empty" with scenarios {
+  with_tool(() => {
+    empty = run_command("--updates 0 --reads 0 --crashes 5")
+    expect empty.exit_code == 0
+    expect empty.stdout.contains("its replacement crashed while recovering")
+    expect empty.stdout.contains("found 0 updates there, and recovered 0 carts")
+  })
+}
+
+test "settings that can't work are refused" with scenarios {
+  option = each(
+    "--witnesses 0",
+    "--backups 0",
+    "--shoppers 0",
+    "--carts 0",
+    "--updates -1",
+    "--loss 100",
+    "--delays 101",
+  )
+  with_tool(() => {
+    refused = run_command(option)
+    expect refused.exit_code == 2 and refused.stdout == ""
+    expect refused.stderr.contains(option.cut(' ').0)
+  })
+}

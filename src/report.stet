@@ -1,0 +1,121 @@
+// Describes a finished rush.
+import ./cart { Change, Update }
+import ./messages { Node }
+import ./rush { Crash, Rush }
+import ./shopper { Outcome, Route }
+
+pub fn summary(rush: Rush) -> Text {
+  sections = [heading(rush), request_table(rush), crash_list(rush), outage_list(rush)]
+  sections.filter(section => not section.is_empty()).join("\n")
+}
+
+// Lists every cart that was updated.
+pub fn final_carts(rush: Rush) -> Text {
+  ledger = rush.simulation.cluster.primary.ledger
+  var text = "Final carts\n"
+  for cart in Set.of(ledger.log.map(update => update.cart)).keys().sorted() {
+    text += "  cart {cart}: {ledger.snapshot(cart).contents}\n"
+  }
+
+  text
+}
+
+fn heading(rush: Rush) -> Text {
+  settings = rush.settings
+  counts = [
+    settings.shoppers.with_noun("shopper", "shoppers"),
+    settings.carts.with_noun("cart", "carts"),
+    settings.witnesses.with_noun("witness", "witnesses"),
+    settings.backups.with_noun("backup", "backups"),
+  ].join(", ")
+  "A rush of {rush.simulation.now().ms()} ms with {counts} (seed {settings.seed})\n"
+}
+
+table label(route: Route) -> Str {
+  :fast     => "Fast updates"
+  :conflict => "Slow, after a conflict"
+  :fallback => "Slow, after a missing answer"
+}
+
+fn request_table(rush: Rush) -> Text {
+  var text = row("", ["count", "median", "slowest"])
+  for route in Route.all {
+    text += latency_row(
+      rush,
+      label(route),
+      outcome => outcome is :acknowledged(_, taken) and taken == route,
+    )
+  }
+
+  text + latency_row(rush, "Reads", outcome => outcome is :seen(_, _))
+}
+
+fn latency_row(rush: Rush, title: Str, is_counted: fn(Outcome) -> Bool) -> Text {
+  var latencies = List<Duration>()
+  for event in rush.history {
+    if event is :ended(outcome, latency) and is_counted(outcome) { latencies.push(latency) }
+  }
+
+  latencies.sort()
+  slowest = latencies.last() else return row(title, ["0", "-", "-"])
+  row(title, ["{latencies.size}", in_ms(latencies[latencies.size / 2]), in_ms(slowest)])
+}
+
+fn row(title: Str, cells: [Text]) -> Text {
+  title.pad_end(28) + cells.map(cell => " {cell.pad_start(9)}").join("") + "\n"
+}
+
+fn in_ms(duration: Duration) -> Text { "{(duration.float_seconds() * 1000.0).to_fixed(1)} ms" }
+
+fn crash_list(rush: Rush) -> Text {
+  var fast = Set<Update>()
+  for event in rush.history {
+    if event is :ended(:acknowledged(update, :fast), _) { fast.add(update) }
+  }
+
+  rush.crashes.map(crash => describe_crash(crash, fast)).join("\n")
+}
+
+fn describe_crash(crash: Crash, fast: Set<Update>) -> Text {
+  var text = "The primary crashed at {crash.at.ms()} ms, and its replacement "
+  recovery = crash.recovery else return text + "crashed while recovering.\n"
+  replay = recovery.replay
+  text += "was serving by {recovery.at.ms()} ms.\n"
+
+  held = replay.held_count.with_noun("update", "updates")
+  carts = replay.restored.size.with_noun("cart", "carts")
+  text += "It froze witness {replay.witness}, found {held} there, and recovered {carts}.\n"
+  for restored in replay.restored.sorted_by(each => each.update.cart) {
+    update = restored.update
+    remark = if fast.has(update) { ", acknowledged early" } else { "" }
+    text += "  cart {update.cart} ({describe_change(update.change)}{remark}): {restored.contents}\n"
+  }
+
+  text
+}
+
+fn describe_change(change: Change) -> Text {
+  match change {
+    :add(item, count) => "add {item.name} x{count}"
+    :remove(item) => "remove {item.name}"
+    :clear => "clear"
+  }
+}
+
+fn outage_list(rush: Rush) -> Text {
+  var text = ""
+  for outage in rush.outages {
+    text += "{node_name(outage.node)} was down from {outage.from.ms()} to {outage.until.ms()} ms.\n"
+  }
+
+  text
+}
+
+fn node_name(node: Node) -> Text {
+  match node {
+    :primary => "The primary"
+    :witness(index) => "Witness {index}"
+    :backup(index) => "Backup {index}"
+    :shopper(index) => "Shopper {index}"
+  }
+}
