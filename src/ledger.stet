@@ -27,6 +27,13 @@ pub spec fn has_no_repeats(log: [Update]) -> Bool {
   }
 }
 
+// Whether a log begins as its source does, up to the source's first repeat.
+pub spec fn keeps_order_of(log: [Update], source: [Update]) -> Bool {
+  every size in 0..=source.size {
+    if has_no_repeats(source[..size]) { source[..size].is_prefix_of(log) }
+  }
+}
+
 pub spec fn Snapshot.is_from(self, log: [Update], cart: CartId) -> Bool {
   @version <= log.size and @contents.is_result_of(log[..@version], cart)
 }
@@ -71,5 +78,16 @@ pub fn Ledger.replay(edit self, updates: [Update]) {
     @log.has(update) == ((old @log).has(update) or updates.has(update))
   }
 
-  for update in updates { @apply(update) }
+  claim if (old @log).is_empty() { keeps_order_of(@log, updates) }
+
+  for at, update in updates {
+    invariant if (old @log).is_empty() and has_no_repeats(updates[..at]) { @log == updates[..at] }
+    invariant if (old @log).is_empty() {
+      every size in 0..=at {
+        if has_no_repeats(updates[..size]) { updates[..size].is_prefix_of(@log) }
+      }
+    }
+
+    @apply(update)
+  }
 }

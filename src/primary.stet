@@ -1,7 +1,7 @@
 // The primary puts updates in order, answers at once where it may, and copies its log to backups.
 // A replacement first takes the log of one backup, and then replays one frozen witness on top.
 import ./cart { Contents, Update }
-import ./ledger { Ledger, Version }
+import ./ledger { Ledger, Version, keeps_order_of }
 import ./messages { Epoch, Message, Read, ToPrimary, ToShopper }
 
 // How long a replacement asks one witness to freeze before it tries the next.
@@ -28,6 +28,63 @@ pub type Primary {
   pub readonly backed_up: Version = 0,  // How much of it they have all confirmed.
   pub readonly waiting: List<Waiting> = [],
 }
+  claim @backed_up <= @ledger.log.size
+  claim every version in @copied { @backed_up <= version <= @ledger.log.size }
+  claim if @phase is :fetching_log { @ledger.log.is_empty() }
+  claim if @phase is not :serving(_) { @waiting.is_empty() }
+  claim every each in @waiting { rests_on(each.reply, @ledger.log, each.version) }
+
+// Whether all that a reply tells of comes before this point in the log.
+pub spec fn rests_on(reply: ToShopper, log: [Update], version: Int) -> Bool {
+  0 <= version <= log.size and match reply {
+    :backed_up(update) => log[..version].has(update)
+    :shown(request, snapshot) => snapshot.version <= version and snapshot.is_from(log, request.cart)
+    else => false
+  }
+}
+
+pub spec fn Primary.is_serving_in(self, epoch: Epoch) -> Bool {
+  epoch == @epoch and @phase is :serving(_)
+}
+
+pub spec fn Primary.may_send(self, message: Message) -> Bool {
+  log = @ledger.log
+  match message {
+    :to_shopper(:executed(update, epoch)) => @is_serving_in(epoch) and log.has(update)
+    :to_shopper(:conflicted(_)) => true
+    :to_shopper(reply) => rests_on(reply, log, @backed_up)
+    :to_witness(_, :release(epoch, updates)) => @is_serving_in(epoch)
+      and every update in updates { log[..@backed_up].has(update) }
+    :to_backup(_, :append(epoch, from, updates)) =>
+      @is_serving_in(epoch) and from <= log.size and updates == log[from..]
+    :to_witness(_, :freeze(epoch)) | :to_backup(_, :fetch(epoch)) => epoch == @epoch
+    else => false
+  }
+}
+
+// What a message may do to a primary.
+pub spec fn Primary.may_become(self, next: Primary, message: ToPrimary) -> Bool {
+  next.epoch == @epoch
+    and @ledger.log.is_prefix_of(next.ledger.log)
+    and @may_enter_phase(next, message)
+    and next.copied.size == @copied.size
+    and every backup, version in next.copied {
+      version == @copied[backup]
+        or (@phase is :serving(_) and message == :copied(@epoch, backup, version))
+    }
+}
+
+pub spec fn Primary.may_enter_phase(self, next: Primary, message: ToPrimary) -> Bool {
+  match (@phase, message) {
+    (:fetching_log, :fetched(epoch, log)) if epoch == @epoch =>
+      next.phase is :freezing(_) and keeps_order_of(next.ledger.log, log)
+    (:freezing(_), :frozen(epoch, witness, held)) if epoch == @epoch => next.phase
+        is :serving(some(replay))
+      and replay.witness == witness
+      and every update in held { next.ledger.log.has(update) }
+    else => next.phase == @phase
+  }
+}
 
 pub type NodeCount = Int where 1 <= it <= Size.largest(), "must be from 1 to 2^56"
 
@@ -46,6 +103,9 @@ pub fn Primary.replacement(self) -> Primary {
 }
 
 pub fn Primary.receive(edit self, message: ToPrimary) -> List<Message> {
+  claim (old self).may_become(self, message)
+  claim every sent in result { @may_send(sent) }
+
   match @phase {
     :serving(_) => return @serve(message)
     :fetching_log => if message is :fetched(epoch, log) and epoch == @epoch { @adopt(log) }
@@ -58,6 +118,8 @@ pub fn Primary.receive(edit self, message: ToPrimary) -> List<Message> {
 }
 
 pub fn Primary.tick(edit self) -> List<Message> {
+  claim every sent in result { @may_send(sent) }
+
   match @phase {
     :serving(_) => @batches()
     :fetching_log =>
@@ -71,6 +133,8 @@ pub fn Primary.tick(edit self) -> List<Message> {
 
 // Any backup will do, since an update only counts as backed up once they all have it.
 fn Primary.adopt(edit self, log: [Update]) {
+  proved require @phase is :fetching_log
+
   @ledger.replay(log)
   @phase = :freezing(0)
 }
@@ -89,6 +153,8 @@ fn Primary.replay(edit self, witness: Size, held: [Update]) {
 }
 
 fn Primary.serve(edit self, message: ToPrimary) -> List<Message> {
+  proved require @phase is :serving(_)
+
   match message {
     :execute(update) => @execute(update)
     :show(request) => @show(request)
@@ -111,6 +177,13 @@ fn Primary.batches(self) -> List<Message> {
 }
 
 fn Primary.execute(edit self, update: Update) -> List<Message> {
+  proved require @phase is :serving(_)
+
+  // A conflict with an update that isn't backed up never gets the early answer.
+  claim if result.has(:to_shopper(:executed(update, @epoch))) {
+    every earlier in (old @ledger.log)[@backed_up..] { earlier.cart != update.cart }
+  }
+
   if @ledger.version_of(update) is some(version) {
     return @reply_after(version, :backed_up(update))
   }
@@ -125,30 +198,48 @@ fn Primary.execute(edit self, update: Update) -> List<Message> {
 
 // The answer is fixed now, so that a stream of later updates can't keep a read waiting.
 fn Primary.show(edit self, request: Read) -> List<Message> {
+  proved require @phase is :serving(_)
+
   snapshot = @ledger.snapshot(request.cart)
   @reply_after(snapshot.version, :shown(request, snapshot))
 }
 
 fn Primary.reply_after(edit self, version: Version, reply: ToShopper) -> List<Message> {
+  proved require @phase is :serving(_) and rests_on(reply, @ledger.log, version)
+
   if version <= @backed_up { return [:to_shopper(reply)] }
   @waiting.push(Waiting { version, reply })
   []
 }
 
 fn Primary.confirm(edit self, backup: Size, version: Version) -> List<Message> {
+  require version <= @ledger.log.size
+  proved require @phase is :serving(_)
+  claim every sent in result { @may_send(sent) }
+
   @copied[backup] = max(@copied[backup], version)
   reached = @copied.min() else panic("a backup has just confirmed")
   if reached <= @backed_up { return [] }
 
-  var sent: List<Message> =
-    @waiting.filter(each => each.version <= reached).map(each => Message.to_shopper(each.reply))
-  for witness in 0..@witness_count {
-    sent.push(:to_witness(witness, :release(@epoch, copy @ledger.log[@backed_up..reached])))
-  }
-
-  @waiting.retain(each => each.version > reached)
+  released = copy @ledger.log[@backed_up..reached]
   @backed_up = reached
-  sent
+  prove every update in released { @ledger.log[..reached].has(update) }
+  releases = List.filled_by(
+    @witness_count,
+    witness => Message.to_witness(witness, :release(@epoch, released)),
+  )
+  @take_ready_replies() + releases
+}
+
+fn Primary.take_ready_replies(edit self) -> List<Message> {
+  claim every sent in result { @may_send(sent) }
+
+  reached = @backed_up
+  ready = @waiting.filter(each => each.version <= reached)
+  prove every each in ready { rests_on(each.reply, @ledger.log, each.version) }
+  prove every each in ready { rests_on(each.reply, @ledger.log, reached) }
+  @waiting.retain(each => each.version > reached)
+  ready.map(each => Message.to_shopper(each.reply))
 }
 
 fn Primary.release_again(self, witness: Size, held: [Update]) -> List<Message> {

@@ -44,6 +44,12 @@ pub fn Shopper.new(index: Size, witness_count: Size) -> Shopper { Shopper { inde
 pub fn Shopper.begin(edit self, wish: Wish) -> List<Message> {
   require @task is :idle
 
+  // Each request has a new id, so that an honest second "add a scarf" isn't taken for a repeat.
+  claim @request_count == old @request_count + 1
+  claim if @task is :updating(attempt) {
+    attempt.update.id == RequestId { shopper: @index, number: old @request_count }
+  }
+
   id = RequestId { shopper: @index, number: @request_count }
   @request_count += 1
   @ticks_waited = 0
@@ -95,6 +101,19 @@ fn Shopper.requests(self) -> List<Message> {
 }
 
 fn Attempt.hear(edit self, message: ToShopper) -> Outcome? {
+  // An update is acknowledged early only when every witness has said that it stored it.
+  claim if result is some(:acknowledged(update, :fast)) {
+    update == @update
+      and @executed_in is not none
+      and every stored in @stored_in { stored == @executed_in }
+  }
+
+  claim @update == old @update and @stored_in.size == old @stored_in.size
+  claim every witness, stored in @stored_in {
+    stored == (old @stored_in)[witness]
+      or (stored is some(epoch) and message == :stored(@update, epoch, witness))
+  }
+
   match message {
     :stored(update, epoch, witness) if update == @update => @stored_in[witness] = epoch
     :executed(update, epoch) if update == @update => @executed_in = epoch

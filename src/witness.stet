@@ -15,7 +15,39 @@ pub fn Witness.new(index: Size) -> Witness { Witness { index } }
 
 pub fn Witness.holds(self, update: Update) -> Bool { @held.get(update.cart) == update }
 
+pub spec fn Witness.may_send(self, message: Message) -> Bool {
+  match message {
+    :to_shopper(:stored(update, epoch, index)) =>
+      epoch == @epoch and index == @index and @holds(update)
+    :to_primary(:frozen(epoch, index, updates)) =>
+      epoch == @epoch and index == @index and @is_frozen and updates == @held.values()
+    :to_shopper(:conflicted(_)) | :to_primary(:still_holding(_, _)) => true
+    else => false
+  }
+}
+
+// What a message may do to a witness. Only a release takes an update away or ends a freeze.
+pub spec fn Witness.may_become(self, next: Witness, message: ToWitness) -> Bool {
+  next.index == @index and match message {
+    :store(_) => next.epoch == @epoch
+      and next.is_frozen == @is_frozen
+      and (not @is_frozen or identical(next.held, @held))
+      and every update: Update {
+        if @holds(update) { next.holds(update) }
+      }
+    :freeze(epoch) if epoch > @epoch =>
+      next.epoch == epoch and next.is_frozen and identical(next.held, @held)
+    :release(epoch, updates) if epoch >= @epoch => next.epoch == epoch and every update: Update {
+      if @holds(update) { next.holds(update) or updates.has(update) }
+    }
+    else => identical(next, self)
+  }
+}
+
 pub fn Witness.receive(edit self, message: ToWitness) -> List<Message> {
+  claim (old self).may_become(self, message)
+  claim every sent in result { @may_send(sent) }
+
   match message {
     :store(update) => @store(update)
     :freeze(epoch) => @freeze(epoch)
