@@ -11,7 +11,27 @@ pub type Backup {
 
 pub fn Backup.new(index: Size) -> Backup { Backup { index } }
 
+// What a message may do to a backup.
+pub spec fn Backup.may_become(self, next: Backup, message: ToBackup) -> Bool {
+  next.index == @index and match message {
+    :append(epoch, 0, updates) if epoch > @epoch => next.epoch == epoch and next.log == updates
+    :append(epoch, from, updates) if epoch == @epoch and from <= @log.size < from + updates.size =>
+      next.epoch == epoch and next.log == @log + updates[@log.size - from..]
+    else => next == self
+  }
+}
+
+pub spec fn Backup.may_answer(self, message: ToBackup, answer: Message) -> Bool {
+  match message {
+    :append(_, _, _) => answer == :to_primary(:copied(@epoch, @index, @log.size))
+    :fetch(epoch) => answer == :to_primary(:fetched(epoch, @log))
+  }
+}
+
 pub fn Backup.receive(edit self, message: ToBackup) -> List<Message> {
+  claim (old self).may_become(self, message)
+  claim every sent in result { @may_answer(message, sent) }
+
   match message {
     :append(epoch, from, updates) => @append(epoch, from, updates)
     :fetch(epoch) => [:to_primary(:fetched(epoch, @log))]

@@ -86,6 +86,21 @@ pub spec fn Primary.may_enter_phase(self, next: Primary, message: ToPrimary) -> 
   }
 }
 
+pub spec fn Primary.differs_only_in_ticks(self, next: Primary) -> Bool {
+  next.epoch == @epoch
+    and next.ledger.log == @ledger.log
+    and next.copied == @copied
+    and next.backed_up == @backed_up
+    and if @phase is :freezing(_) { next.phase is :freezing(_) } else { next.phase == @phase }
+}
+
+pub spec fn Primary.is_replacement_for(self, dead: Primary) -> Bool {
+  @epoch > dead.epoch
+    and @phase is :fetching_log
+    and @copied.size == dead.copied.size
+    and every version in @copied { version == 0 }
+}
+
 pub type NodeCount = Int where 1 <= it <= Size.largest(), "must be from 1 to 2^56"
 
 pub fn Primary.new(witness_count: NodeCount, backup_count: NodeCount) -> Primary {
@@ -94,6 +109,8 @@ pub fn Primary.new(witness_count: NodeCount, backup_count: NodeCount) -> Primary
 
 // The node that takes over when this one has crashed. It knows only the cluster's shape.
 pub fn Primary.replacement(self) -> Primary {
+  claim result.is_replacement_for(self)
+
   Primary {
     epoch: @epoch + 1,
     phase: :fetching_log,
@@ -118,6 +135,7 @@ pub fn Primary.receive(edit self, message: ToPrimary) -> List<Message> {
 }
 
 pub fn Primary.tick(edit self) -> List<Message> {
+  claim (old self).differs_only_in_ticks(self)
   claim every sent in result { @may_send(sent) }
 
   match @phase {
