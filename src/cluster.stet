@@ -1,8 +1,10 @@
 // All the nodes together. It hands each message to its node, and knows nothing about time or
 // delivery.
 import ./backup { Backup }
-import ./messages { Message, Node }
+import ./cart { Update }
+import ./messages { Message, Node, ToBackup, ToPrimary, ToShopper, ToWitness }
 import ./primary { NodeCount, Primary }
+import ./safety { Servers }
 import ./shopper { Outcome, Shopper, Wish }
 import ./witness { Witness }
 
@@ -11,6 +13,44 @@ pub type Cluster {
   pub readonly witnesses: List<Witness>,
   pub readonly backups: List<Backup>,
   pub readonly shoppers: List<Shopper>,
+  acknowledged: ProofOnly<List<Update>> = proof_only([]),
+  durable: ProofOnly<List<Update>> = proof_only([]),
+}
+  // Every acknowledged update is at every backup, or else at every witness.
+  claim every update in @acknowledged {
+    @is_at_every_backup(update) or @is_at_every_witness(update)
+  }
+  // Whichever primary is serving, after however many crashes, has applied it exactly once.
+  claim every update in @acknowledged {
+    if @primary.phase is :serving(_) { @primary.ledger.log.count_of(update) == 1 }
+  }
+  // What has been backed up stays at every backup, in the same order.
+  claim every backup in @backups { @durable.is_prefix_of(backup.log) }
+  claim every method { (old @durable).is_prefix_of(@durable) }
+  // No acknowledgment is taken back.
+  claim every method { (old @acknowledged).is_prefix_of(@acknowledged) }
+  // These are the reasons for those.
+  claim @servers().is_sound()
+  claim every update in @acknowledged { @servers().keeps(update) }
+  claim every shopper in @shoppers { @servers().admits_shopper(shopper) }
+
+pub spec fn Cluster.servers(self) -> Servers {
+  Servers { primary: @primary, witnesses: @witnesses, backups: @backups, durable: @durable }
+}
+
+spec fn Cluster.is_at_every_backup(self, update: Update) -> Bool {
+  every backup in @backups { backup.log.has(update) }
+}
+
+spec fn Cluster.is_at_every_witness(self, update: Update) -> Bool {
+  every witness in @witnesses { witness.holds(update) }
+}
+
+// Whether all that could be delivered before a step still can be, along with what the step sent.
+pub spec fn Cluster.follows(self, before: Cluster, sent: [Message]) -> Bool {
+  every message in sent { @servers().admits(message) } and every message: Message {
+    if before.servers().admits(message) { @servers().admits(message) }
+  }
 }
 
 // A server reacts to a message with more messages, and a shopper perhaps with an outcome.
@@ -30,25 +70,102 @@ pub fn Cluster.new(
 }
 
 pub fn Cluster.begin(edit self, shopper: Size, wish: Wish) -> List<Message> {
+  claim @follows(old self, result)
+
   @shoppers[shopper].begin(wish)
 }
 
 pub fn Cluster.deliver(edit self, message: Message) -> Reaction {
+  proved require @servers().admits(message)
+  claim @follows(old self, result.sent)
+  claim if result.outcome is some(:acknowledged(update, _)) { @acknowledged.has(update) }
+
+  // The slow path ends only when every backup has the update.
+  claim if result.outcome is some(:acknowledged(update, :conflict | :fallback)) {
+    @is_at_every_backup(update)
+  }
+
+  // A read shows a cart that is made of backed-up updates alone.
+  claim if result.outcome is some(:seen(request, snapshot)) {
+    snapshot.is_from(@durable, request.cart)
+  }
+
   match message {
-    :to_primary(body) => Reaction { sent: @primary.receive(body) }
-    :to_witness(index, body) => Reaction { sent: @witnesses[index].receive(body) }
-    :to_backup(index, body) => Reaction { sent: @backups[index].receive(body) }
-    :to_shopper(body) => Reaction { outcome: @shoppers[body.request().shopper].receive(body) }
+    :to_primary(body) => Reaction { sent: @deliver_to_primary(body) }
+    :to_witness(index, body) => Reaction { sent: @deliver_to_witness(index, body) }
+    :to_backup(index, body) => Reaction { sent: @deliver_to_backup(index, body) }
+    :to_shopper(body) => Reaction { outcome: @deliver_to_shopper(body) }
   }
 }
 
 pub fn Cluster.tick(edit self, node: Node) -> List<Message> {
+  claim @follows(old self, result)
+
   match node {
-    :primary => @primary.tick()
+    :primary => {
+      sent = @primary.tick()
+      proof safety.primary_waits((old self).servers(), @primary)
+      proof safety.primary_sends(@servers())
+      sent
+    }
     :witness(index) => @witnesses[index].tick()
     :backup(_) => []
     :shopper(index) => @shoppers[index].tick()
   }
 }
 
-pub fn Cluster.crash_primary(edit self) { @primary = @primary.replacement() }
+pub fn Cluster.crash_primary(edit self) {
+  claim @follows(old self, [])
+
+  @primary = @primary.replacement()
+  proof safety.primary_crashes((old self).servers(), @primary)
+}
+
+fn Cluster.deliver_to_primary(edit self, body: ToPrimary) -> List<Message> {
+  proved require @servers().admits(:to_primary(body))
+  claim @follows(old self, result)
+
+  spec before = @servers()
+  sent = @primary.receive(body)
+  @durable = proof_only(before.with_primary(@primary).durable)
+  proof safety.primary_step(before, body, @primary)
+  proof safety.primary_sends(before.with_primary(@primary))
+  sent
+}
+
+fn Cluster.deliver_to_witness(edit self, index: Size, body: ToWitness) -> List<Message> {
+  proved require @servers().admits(:to_witness(index, body))
+  claim @follows(old self, result)
+
+  sent = @witnesses[index].receive(body)
+  proof safety.witness_step((old self).servers(), index, body, @witnesses[index])
+  sent
+}
+
+fn Cluster.deliver_to_backup(edit self, index: Size, body: ToBackup) -> List<Message> {
+  proved require @servers().admits(:to_backup(index, body))
+  claim @follows(old self, result)
+
+  sent = @backups[index].receive(body)
+  proof safety.backup_step((old self).servers(), index, body, @backups[index])
+  sent
+}
+
+fn Cluster.deliver_to_shopper(edit self, body: ToShopper) -> Outcome? {
+  proved require @servers().admits(:to_shopper(body))
+
+  index = body.request().shopper
+  outcome = @shoppers[index].receive(body)
+  if outcome is some(:acknowledged(update, route)) {
+    proof safety.acknowledgment_is_kept(
+      (old self).servers(),
+      (old @shoppers)[index],
+      body,
+      update,
+      route,
+    )
+    @acknowledged = proof_only(@acknowledged + [update])
+  }
+
+  outcome
+}

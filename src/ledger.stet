@@ -14,6 +14,7 @@ pub type Ledger {
 }
   // No update is in the log twice.
   claim has_no_repeats(@log)
+  claim every update in @log { @log.count_of(update) == 1 }
   claim every at, update in @log { @versions.get(update) == at + 1 }
   claim every update, version in @versions {
     1 <= version <= @log.size and @log[version - 1] == update

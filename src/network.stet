@@ -22,7 +22,16 @@ pub type Network {
 
 pub fn Network.new(faults: Faults, rng: random.Rng) -> Network { Network { faults, rng } }
 
+pub spec fn Network.carries(self, message: Message) -> Bool {
+  any packet in @packets.items() { packet.message == message }
+}
+
 pub fn Network.send(edit self, take messages: List<Message>) {
+  // The network makes up no messages.
+  claim every other: Message {
+    if @carries(other) { (old self).carries(other) or (old messages).has(other) }
+  }
+
   for message in take messages {
     if @happens(@faults.loss) { continue }
     if @happens(@faults.repeats) { @carry(message) }
@@ -33,6 +42,10 @@ pub fn Network.send(edit self, take messages: List<Message>) {
 // Moves the clock to the next arrival and returns its message, or else moves it to the deadline.
 pub fn Network.receive(edit self, deadline: Duration) -> Message? {
   require deadline >= @now
+  claim if result is some(message) { (old self).carries(message) }
+  claim every other: Message {
+    if @carries(other) { (old self).carries(other) }
+  }
 
   if @packets.peek() is some(next)
       and next.due <= deadline
@@ -46,6 +59,10 @@ pub fn Network.receive(edit self, deadline: Duration) -> Message? {
 }
 
 fn Network.carry(edit self, take message: Message) {
+  claim every other: Message {
+    if @carries(other) { (old self).carries(other) or other == old message }
+  }
+
   longest = if @happens(@faults.delays) { max_delay } else { max_latency }
   latency = @rng.between(min_latency.micros(), longest.micros()) * 1us
   @packets.push(Packet { due: @now + latency, message }, is_sooner)

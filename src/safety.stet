@@ -8,6 +8,7 @@ import ./cart { Update }
 import ./ledger { has_no_repeats }
 import ./messages { Epoch, Message, ToBackup, ToPrimary, ToShopper, ToWitness }
 import ./primary { Primary }
+import ./shopper { Route, Shopper }
 import ./witness { Witness }
 
 part proofs/safety
@@ -128,6 +129,13 @@ pub spec fn Servers.admits_to_shopper(self, message: ToShopper) -> Bool {
     :backed_up(update) => @durable.has(update)
     :shown(request, snapshot) => snapshot.is_from(@durable, request.cart)
     :conflicted(_) => true
+  }
+}
+
+// A shopper remembers only answers that are admitted.
+pub spec fn Servers.admits_shopper(self, shopper: Shopper) -> Bool {
+  shopper.witness_count == @witnesses.size and every answer: ToShopper {
+    if shopper.has_heard(answer) { @admits(:to_shopper(answer)) }
   }
 }
 

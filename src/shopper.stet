@@ -38,6 +38,7 @@ pub type Shopper {
   request_count: Size = 0,
   ticks_waited: Size = 0,
 }
+  claim if @task is :updating(attempt) { attempt.stored_in.size == @witness_count }
 
 pub fn Shopper.new(index: Size, witness_count: Size) -> Shopper { Shopper { index, witness_count } }
 
@@ -69,8 +70,45 @@ pub fn Shopper.tick(edit self) -> List<Message> {
   if @ticks_waited % ticks_per_retry == 0 { @requests() } else { [] }
 }
 
+pub spec fn Shopper.has_heard(self, answer: ToShopper) -> Bool {
+  :updating(attempt) = @task else return false
+  match answer {
+    :executed(update, epoch) => update == attempt.update and attempt.executed_in == epoch
+    :stored(update, epoch, witness) => update == attempt.update
+      and witness < attempt.stored_in.size
+      and attempt.stored_in[witness] == epoch
+    else => false
+  }
+}
+
+// Whether, counting the latest answer, the primary and every witness have answered in this epoch.
+pub spec fn Shopper.has_every_answer(
+  self,
+  latest: ToShopper,
+  update: Update,
+  epoch: Epoch,
+) -> Bool {
+  (latest == :executed(update, epoch) or @has_heard(:executed(update, epoch)))
+    and every witness in 0..@witness_count {
+      latest == :stored(update, epoch, witness) or @has_heard(:stored(update, epoch, witness))
+    }
+}
+
+pub spec fn Shopper.may_conclude(self, latest: ToShopper, outcome: Outcome) -> Bool {
+  match outcome {
+    :acknowledged(update, :fast) => any epoch: Epoch { @has_every_answer(latest, update, epoch) }
+    :acknowledged(update, _) => latest == :backed_up(update)
+    :seen(request, snapshot) => latest == :shown(request, snapshot)
+  }
+}
+
 // Returns how the request ended, if this message ends it.
 pub fn Shopper.receive(edit self, message: ToShopper) -> Outcome? {
+  claim if result is some(ending) { (old self).may_conclude(message, ending) }
+  claim every answer: ToShopper {
+    if @has_heard(answer) { answer == message or (old self).has_heard(answer) }
+  }
+
   outcome: Outcome? = match edit @task {
     :idle => none
     :updating(attempt) => attempt.hear(message)
@@ -79,6 +117,12 @@ pub fn Shopper.receive(edit self, message: ToShopper) -> Outcome? {
     } else {
       none
     }
+  }
+
+  prove if outcome is some(:acknowledged(update, :fast)) {
+    @task is :updating(attempt)
+      and attempt.executed_in is some(epoch)
+      and (old self).has_every_answer(message, update, epoch)
   }
 
   if outcome is not none { @task = :idle }

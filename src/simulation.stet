@@ -1,7 +1,7 @@
 // Runs a cluster on the simulated network. A node that's down misses its messages and its ticks.
 import random
 import ./cluster { Cluster }
-import ./messages { Node }
+import ./messages { Message, Node }
 import ./network { Faults, Network }
 import ./shopper { Outcome, Wish }
 
@@ -10,6 +10,9 @@ pub type Simulation {
   network: Network,
   down_until: Map<Node, Duration> = Map(),
 }
+  claim every message: Message {
+    if @network.carries(message) { @cluster.servers().admits(message) }
+  }
 
 pub fn Simulation.new(take cluster: Cluster, faults: Faults, rng: random.Rng) -> Simulation {
   Simulation { cluster, network: Network(faults, rng) }

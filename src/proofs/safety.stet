@@ -1,4 +1,4 @@
-// One lemma for each kind of step that a server can take.
+// One lemma for each kind of step that a node can take.
 part of safety
 
 pub proof fn witness_step(before: Servers, index: Size, body: ToWitness, next: Witness) {
@@ -141,4 +141,35 @@ pub proof fn primary_waits(before: Servers, next: Primary) {
 pub proof fn primary_crashes(before: Servers, next: Primary) {
   require before.is_sound(), next.is_replacement_for(before.primary)
   claim before.may_become(before.with_primary(next))
+}
+
+pub proof fn acknowledgment_is_kept(
+  servers: Servers,
+  shopper: Shopper,
+  latest: ToShopper,
+  update: Update,
+  route: Route,
+) {
+  require servers.is_sound(), servers.admits_shopper(shopper), servers.admits(:to_shopper(latest))
+  require shopper.may_conclude(latest, :acknowledged(update, route))
+  claim servers.keeps(update)
+
+  prove every epoch: Epoch {
+    if shopper.has_every_answer(latest, update, epoch) { servers.keeps(update) }
+  } by {
+    prove servers.admits(:to_shopper(:executed(update, epoch)))
+    prove every index in 0..shopper.witness_count {
+      servers.admits(:to_shopper(:stored(update, epoch, index)))
+    }
+
+    prove every index in 0..shopper.witness_count {
+      servers.durable.has(update) or servers.witnesses[index].holds(update)
+    } by {
+      prove servers.admits(:to_shopper(:stored(update, epoch, index)))
+    }
+
+    prove if servers.primary.phase is :serving(some(replay)) {
+      servers.admits(:to_shopper(:stored(update, epoch, replay.witness)))
+    }
+  }
 }
