@@ -218,6 +218,11 @@ fn Primary.execute(edit self, update: Update) -> List<Message> {
 fn Primary.show(edit self, request: Read) -> List<Message> {
   proved require @phase is :serving(_)
 
+  // A read that touches an update which isn't backed up gets no answer yet.
+  claim if @ledger.log[@backed_up..].any(update => update.cart == request.cart) {
+    result.is_empty()
+  }
+
   snapshot = @ledger.snapshot(request.cart)
   @reply_after(snapshot.version, :shown(request, snapshot))
 }

@@ -1,6 +1,8 @@
 // A witness parks updates, in no order, until it hears that they are backed up.
-import ./cart { CartId, Update }
+import ./cart { CartId, Item, Update, changed, quantity_after }
 import ./messages { Epoch, Message, ToWitness }
+
+part proofs/witness
 
 pub type Witness {
   pub readonly index: Size,
@@ -13,7 +15,11 @@ pub type Witness {
 
 pub fn Witness.new(index: Size) -> Witness { Witness { index } }
 
-pub fn Witness.holds(self, update: Update) -> Bool { @held.get(update.cart) == update }
+pub fn Witness.holds(self, update: Update) -> Bool {
+  claim result == @held.values().has(update)
+
+  @held.get(update.cart) == update
+}
 
 pub spec fn Witness.may_send(self, message: Message) -> Bool {
   match message {

@@ -1,0 +1,38 @@
+part of witness
+
+// In whatever order a witness's updates are replayed, every cart ends up the same.
+pub proof fn order_cannot_matter(
+  witness: Witness,
+  log: [Update],
+  shuffled: [Update],
+  cart: CartId,
+  item: Item,
+) {
+  spec held = witness.held.values()
+
+  require is_permutation(shuffled, held)
+
+  claim quantity_after(log + shuffled, cart, item) == quantity_after(log + held, cart, item)
+
+  prove held.count(update => update.cart == cart) <= 1 by { one_for_each_cart(held, cart) }
+  prove shuffled.filter(update => update.cart == cart) == held.filter(update => update.cart == cart)
+  other_carts_are_ignored(log, held, cart, item)
+  other_carts_are_ignored(log, shuffled, cart, item)
+}
+
+proof fn one_for_each_cart(held: [Update], cart: CartId) {
+  require every later in 0..held.size {
+    every earlier in 0..later { held[earlier].cart != held[later].cart }
+  }
+
+  claim held.count(update => update.cart == cart) <= 1
+}
+
+proof fn other_carts_are_ignored(log: [Update], more: [Update], cart: CartId, item: Item) {
+  claim quantity_after(log + more, cart, item)
+    == quantity_after(log + more.filter(update => update.cart == cart), cart, item)
+
+  if more.size > 0 {
+    other_carts_are_ignored(log, more[..more.size - 1], cart, item)
+  }
+}
