@@ -102,12 +102,7 @@ pub fn Cluster.tick(edit self, node: Node) -> List<Message> {
   claim @follows(old self, result)
 
   match node {
-    :primary => {
-      sent = @primary.tick()
-      proof safety.primary_waits((old self).servers(), @primary)
-      proof safety.primary_sends(@servers())
-      sent
-    }
+    :primary => @primary.tick()
     :witness(index) => @witnesses[index].tick()
     :backup(_) => []
     :shopper(index) => @shoppers[index].tick()
@@ -118,6 +113,8 @@ pub fn Cluster.crash_primary(edit self) {
   claim @follows(old self, [])
 
   @primary = @primary.replacement()
+
+  // No promise to a shopper rested on the dead primary's memory alone.
   proof safety.primary_crashes((old self).servers(), @primary)
 }
 
@@ -147,6 +144,8 @@ fn Cluster.deliver_to_backup(edit self, index: Size, body: ToBackup) -> List<Mes
   claim @follows(old self, result)
 
   sent = @backups[index].receive(body)
+
+  // Even a batch that replaces the whole log begins with all that's durable.
   proof safety.backup_step((old self).servers(), index, body, @backups[index])
   sent
 }

@@ -83,11 +83,6 @@ pub fn Ledger.replay(edit self, updates: [Update]) {
 
   for at, update in updates {
     invariant if (old @log).is_empty() and has_no_repeats(updates[..at]) { @log == updates[..at] }
-    invariant if (old @log).is_empty() {
-      every size in 0..=at {
-        if has_no_repeats(updates[..size]) { updates[..size].is_prefix_of(@log) }
-      }
-    }
 
     @apply(update)
   }

@@ -246,7 +246,6 @@ fn Primary.confirm(edit self, backup: Size, version: Version) -> List<Message> {
 
   released = copy @ledger.log[@backed_up..reached]
   @backed_up = reached
-  prove every update in released { @ledger.log[..reached].has(update) }
   releases = List.filled_by(
     @witness_count,
     witness => Message.to_witness(witness, :release(@epoch, released)),
@@ -260,7 +259,6 @@ fn Primary.take_ready_replies(edit self) -> List<Message> {
   reached = @backed_up
   ready = @waiting.filter(each => each.version <= reached)
   prove every each in ready { rests_on(each.reply, @ledger.log, each.version) }
-  prove every each in ready { rests_on(each.reply, @ledger.log, reached) }
   @waiting.retain(each => each.version > reached)
   ready.map(each => Message.to_shopper(each.reply))
 }

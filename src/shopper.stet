@@ -119,12 +119,6 @@ pub fn Shopper.receive(edit self, message: ToShopper) -> Outcome? {
     }
   }
 
-  prove if outcome is some(:acknowledged(update, :fast)) {
-    @task is :updating(attempt)
-      and attempt.executed_in is some(epoch)
-      and (old self).has_every_answer(message, update, epoch)
-  }
-
   if outcome is not none { @task = :idle }
   outcome
 }

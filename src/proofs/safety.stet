@@ -1,4 +1,4 @@
-// One lemma for each kind of step that a node can take.
+// The lemmas that cluster.stet cites as its nodes take their steps.
 part of safety
 
 pub proof fn witness_step(before: Servers, index: Size, body: ToWitness, next: Witness) {
@@ -9,32 +9,6 @@ pub proof fn witness_step(before: Servers, index: Size, body: ToWitness, next: W
   claim before.may_become(after)
   claim every sent: Message {
     if next.may_send(sent) { after.admits(sent) }
-  }
-
-  prove before.is_witness_sound(index)
-  prove after.is_primary_sound()
-  prove every at in 0..after.backups.size { after.is_backup_sound(at) } by {
-    prove before.is_backup_sound(at)
-  }
-
-  prove every at in 0..after.witnesses.size { after.is_witness_sound(at) } by {
-    prove before.is_witness_sound(at)
-  }
-
-  prove every sent: ToPrimary {
-    if before.admits_to_primary(sent) { after.admits_to_primary(sent) }
-  }
-
-  prove every sent: ToShopper {
-    if before.admits_to_shopper(sent) { after.admits_to_shopper(sent) }
-  }
-
-  prove every sent: Message {
-    if before.admits(sent) { after.admits(sent) }
-  }
-
-  prove every update: Update {
-    if before.keeps(update) { after.keeps(update) }
   }
 }
 
@@ -47,29 +21,6 @@ pub proof fn backup_step(before: Servers, index: Size, body: ToBackup, next: Bac
   claim every sent: Message {
     if next.may_answer(body, sent) { after.admits(sent) }
   }
-
-  prove before.is_backup_sound(index)
-  prove after.is_backup_sound(index)
-  prove after.is_primary_sound()
-  prove every at in 0..after.backups.size { after.is_backup_sound(at) } by {
-    prove before.is_backup_sound(at)
-  }
-
-  prove every at in 0..after.witnesses.size { after.is_witness_sound(at) } by {
-    prove before.is_witness_sound(at)
-  }
-
-  prove every sent: ToPrimary {
-    if before.admits_to_primary(sent) { after.admits_to_primary(sent) }
-  }
-
-  prove every sent: Message {
-    if before.admits(sent) { after.admits(sent) }
-  }
-
-  prove every update: Update {
-    if before.keeps(update) { after.keeps(update) }
-  }
 }
 
 pub proof fn primary_step(before: Servers, body: ToPrimary, next: Primary) {
@@ -79,50 +30,16 @@ pub proof fn primary_step(before: Servers, body: ToPrimary, next: Primary) {
   claim before.may_become(after)
 
   prove next.phase is :fetching_log or before.durable.is_prefix_of(next.ledger.log)
-  prove every at in 0..before.backups.size {
-    next.copied[at] == 0
-      or (before.backups[at].epoch == next.epoch and next.copied[at] <= before.backups[at].log.size)
-  } by {
-    prove before.is_backup_sound(at)
-  }
-
   prove before.durable.is_prefix_of(after.durable)
-  prove every update: Update {
-    if before.durable.has(update) { after.durable.has(update) }
-  }
-
-  prove every update: Update {
-    if before.primary.ledger.log.has(update) { next.ledger.log.has(update) }
-  }
-
-  prove has_no_repeats(after.durable)
   prove after.is_primary_sound()
-  prove every at in 0..after.backups.size { after.is_backup_sound(at) } by {
-    prove before.is_backup_sound(at)
-  }
-
-  prove every at in 0..after.witnesses.size { after.is_witness_sound(at) } by {
-    prove before.is_witness_sound(at)
-  }
+  prove every at in 0..after.backups.size { after.is_backup_sound(at) }
 
   prove every sent: ToPrimary {
     if before.admits_to_primary(sent) { after.admits_to_primary(sent) }
   }
 
-  prove every sent: ToWitness {
-    if before.admits_to_witness(sent) { after.admits_to_witness(sent) }
-  }
-
   prove every sent: ToShopper {
     if before.admits_to_shopper(sent) { after.admits_to_shopper(sent) }
-  }
-
-  prove every sent: Message {
-    if before.admits(sent) { after.admits(sent) }
-  }
-
-  prove every update: Update {
-    if before.keeps(update) { after.keeps(update) }
   }
 }
 
@@ -131,11 +48,6 @@ pub proof fn primary_sends(servers: Servers) {
   claim every sent: Message {
     if servers.primary.may_send(sent) { servers.admits(sent) }
   }
-}
-
-pub proof fn primary_waits(before: Servers, next: Primary) {
-  require before.is_sound(), before.primary.differs_only_in_ticks(next)
-  claim before.may_become(before.with_primary(next))
 }
 
 pub proof fn primary_crashes(before: Servers, next: Primary) {
@@ -157,19 +69,8 @@ pub proof fn acknowledgment_is_kept(
   prove every epoch: Epoch {
     if shopper.has_every_answer(latest, update, epoch) { servers.keeps(update) }
   } by {
-    prove servers.admits(:to_shopper(:executed(update, epoch)))
     prove every index in 0..shopper.witness_count {
       servers.admits(:to_shopper(:stored(update, epoch, index)))
-    }
-
-    prove every index in 0..shopper.witness_count {
-      servers.durable.has(update) or servers.witnesses[index].holds(update)
-    } by {
-      prove servers.admits(:to_shopper(:stored(update, epoch, index)))
-    }
-
-    prove if servers.primary.phase is :serving(some(replay)) {
-      servers.admits(:to_shopper(:stored(update, epoch, replay.witness)))
     }
   }
 }

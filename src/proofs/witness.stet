@@ -17,7 +17,6 @@ pub proof fn order_cannot_matter(
   prove held.count(update => update.cart == cart) <= 1 by { one_for_each_cart(held, cart) }
   prove shuffled.filter(update => update.cart == cart) == held.filter(update => update.cart == cart)
   other_carts_are_ignored(log, held, cart, item)
-  other_carts_are_ignored(log, shuffled, cart, item)
 }
 
 proof fn one_for_each_cart(held: [Update], cart: CartId) {
