@@ -12,3 +12,13 @@
 4. A witness never holds two updates whose order could matter.
 5. I never see a cart that a crash could take back: a read that touches an update which isn't backed up waits until it is.
 6. What I do after an acknowledgment comes after that update: a later read shows it, and a later update is applied on top of it.
+
+## Other rules
+- An update adds some of an item, removes an item or clears the cart. Any shopper may use any cart, and has one request open at a time.
+- "Backed up" means at every backup. While one is down, conflicts and reads of fresh updates wait, and independent updates stay fast.
+- "Fast" means acknowledged without waiting for backups, even if the update first had to be resent. A shopper resends every 20 ms until it's answered.
+- After a crash, updates take the slow path until the replacement reopens the witnesses, and every cart in the recovered log counts as not backed up until it's copied again.
+- A replacement whose witness stays silent for 10 ms asks the next one. It replays only the first that answers.
+- An update that was never acknowledged may be recovered too. It still takes effect once.
+- A message takes 1 to 2 ms, or up to 60 ms if it's held up. A replacement starts 20 ms after a crash, and a witness or a backup is down for 40 ms.
+- Crashes come at random points of the rush, and may interrupt a recovery. The rush ends when they have all happened, every request is answered and the backups have caught up.
