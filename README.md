@@ -34,7 +34,8 @@ just after the replay.
 `--seed` picks another rush, and `--list-carts` adds the final carts. `--loss`, `--repeats` and
 `--delays` set the network's faults, which are 1% each by default. `--help` lists the rest. The exit
 code is 1 if the audit fails, and 2 for a bad option. A million updates take about 5 seconds and
-650 MB. The log is never compacted, and each recovery copies all of it.
+650 MB. The log is never compacted, and each recovery copies all of it. A rush that's too large for
+memory exits with 102.
 
 ## How it works
 - A [shopper](src/shopper.stet) sends each update to the primary and every witness. It's acknowledged
