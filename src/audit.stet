@@ -2,6 +2,7 @@
 import ./cart { CartId, Contents, Update }
 import ./ledger { Snapshot, Version }
 import ./rush { Event, Rush }
+import ./shopper { Wish }
 
 pub table Violation | message: LogLine {
   diverged          | "a backup's log differs from the primary's"
@@ -10,7 +11,12 @@ pub table Violation | message: LogLine {
   unacknowledged    | "an update was applied, and never acknowledged"
   reordered         | "a request missed an update that was acknowledged or seen before it began"
   misread           | "a read showed a cart that didn't survive"
+  unasked           | "a shopper got an answer to something that it hadn't asked for"
+  unanswered        | "a request was never answered"
 }
+
+// `floor` is the oldest version of the cart that the request may end with.
+data OpenRequest { wish: Wish, floor: Version }
 
 pub fn check(rush: Rush) {
   cluster = rush.simulation.cluster
@@ -23,13 +29,20 @@ fn check_history(history: [Event], log: [Update]) {
   var unclaimed = versions_of(log)
   contents = contents_after_each(log)
 
-  // The newest version of each cart that anyone has been told of, and what that was when each
-  // shopper's request began.
-  var told = Map<CartId, Version>(), floors = Map<Size, Version>()
+  // The newest version of each cart that anyone has been told of, and each shopper's request.
+  var told = Map<CartId, Version>(), open = Map<Size, OpenRequest>()
   for event in history {
     match event {
-      :began(shopper, cart) => floors[shopper] = told.get_or_insert(cart, 0)
+      :began(shopper, wish) => {
+        if open.has(shopper) { fail Violation.unanswered }
+        newest = told.get_or_insert(wish.cart(), 0)
+        floor = if wish is :look(_) { newest } else { newest + 1 }
+        open[shopper] = OpenRequest { wish, floor }
+      }
       :ended(outcome, _) => {
+        asked = open.swap_remove(outcome.request().shopper) else fail Violation.unasked
+        if outcome.wish() != asked.wish { fail Violation.unasked }
+
         (cart, version) = match outcome {
           :acknowledged(update, _) =>
             (update.cart, unclaimed.swap_remove(update) else fail Violation.lost)
@@ -39,13 +52,14 @@ fn check_history(history: [Event], log: [Update]) {
           }
         }
 
-        if version < floors[outcome.request().shopper] { fail Violation.reordered }
+        if version < asked.floor { fail Violation.reordered }
         told[cart] = max(told[cart], version)
       }
     }
   }
 
   if not unclaimed.is_empty() { fail Violation.unacknowledged }
+  if not open.is_empty() { fail Violation.unanswered }
 }
 
 fn versions_of(log: [Update]) -> Map<Update, Version> {

@@ -4,7 +4,10 @@ import ./network { Percent }
 import ./rush { Settings }
 import ./samples { cleared, scarf, sled }
 
-fn sent(update: Update) -> Event { :began(update.id.shopper, update.cart) }
+fn sent(update: Update) -> Event {
+  :began(update.id.shopper, :change(update.cart, update.change))
+}
+
 fn acknowledged(update: Update) -> Event { :ended(:acknowledged(update, :fast), 1ms) }
 fn done(update: Update) -> List<Event> { [sent(update), acknowledged(update)] }
 
@@ -12,7 +15,7 @@ fn saw_scarves(count: u8, version: Version) -> List<Event> {
   var contents = Contents {}
   contents.apply(:add(:scarf, count))
   request = Read { id: RequestId { shopper: 9, number: 0 }, cart: scarf.cart }
-  [:began(9, scarf.cart), :ended(:seen(request, Snapshot { contents, version }), 1ms)]
+  [:began(9, :look(scarf.cart)), :ended(:seen(request, Snapshot { contents, version }), 1ms)]
 }
 
 test "it notices a lost, repeated or invented update" {
@@ -36,6 +39,28 @@ test "it notices a stale read, and one that was taken back" {
   expect check_history(done(scarf) + saw_scarves(0, 0), [scarf]) fails :reordered
   expect check_history(done(scarf) + saw_scarves(2, 1), [scarf]) fails :misread
   expect check_history(saw_scarves(1, each(0, 1)), []) fails :misread
+}
+
+test "it notices a read that goes back on an earlier one, or shows what nobody has sent yet" {
+  went_back = [sent(scarf)] + saw_scarves(1, 1) + saw_scarves(0, 0) + [acknowledged(scarf)]
+  expect check_history(went_back, [scarf]) fails :reordered
+  expect check_history(saw_scarves(1, 1) + done(scarf), [scarf]) fails :reordered
+}
+
+test "it notices an update that isn't what the shopper asked for" {
+  wish: Wish =
+    each(:change(sled.cart, scarf.change), :change(scarf.cart, :add(:scarf, 2)), :look(scarf.cart))
+  expect check_history([:began(0, wish), acknowledged(scarf)], [scarf]) fails :unasked
+}
+
+test "it notices a read of the wrong cart" {
+  expect check_history([:began(9, :look(sled.cart)), saw_scarves(0, 0)[1]], []) fails :unasked
+}
+
+test "each request has to get exactly one answer" {
+  expect check_history(done(scarf) + [acknowledged(scarf)], [scarf]) fails :unasked
+  expect check_history([sent(scarf)], []) fails :unanswered
+  expect check_history([sent(scarf)] + done(scarf), [scarf]) fails :unanswered
 }
 
 type Few = Int where 1 <= it <= 5

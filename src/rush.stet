@@ -35,7 +35,7 @@ pub data Settings {
 pub Settings is cli.Cli
 
 // What the shoppers experienced.
-pub type Event = began(shopper: Size, cart: CartId) | ended(outcome: Outcome, latency: Duration)
+pub type Event = began(shopper: Size, wish: Wish) | ended(outcome: Outcome, latency: Duration)
 
 // `recovery` is none if the replacement crashed too before it could serve.
 pub data Crash { at: Duration, recovery: Recovery? = none }
@@ -103,7 +103,7 @@ fn Rush.start_requests(edit self) {
     wish = @next_wish(cart)
     @simulation.begin(shopper, wish)
     @waiting_since[shopper] = @simulation.now()
-    @history.push(:began(shopper, cart))
+    @history.push(:began(shopper, wish))
   }
 }
 

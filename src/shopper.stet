@@ -7,6 +7,12 @@ const ticks_per_retry = 10
 
 pub type Wish = change(CartId, Change) | look(CartId)
 
+pub fn Wish.cart(self) -> CartId {
+  match self {
+    :change(cart, _) | :look(cart) => cart
+  }
+}
+
 pub type Task = idle | updating(Attempt) | reading(Read)
 
 // An update, and what has been heard of it so far.
@@ -28,6 +34,14 @@ pub fn Outcome.request(self) -> RequestId {
   match self {
     :acknowledged(update, _) => update.id
     :seen(request, _) => request.id
+  }
+}
+
+// The wish that this outcome grants.
+pub fn Outcome.wish(self) -> Wish {
+  match self {
+    :acknowledged(update, _) => :change(update.cart, update.change)
+    :seen(request, _) => :look(request.cart)
   }
 }
 
