@@ -63,6 +63,24 @@ test "each request has to get exactly one answer" {
   expect check_history([sent(scarf)] + done(scarf), [scarf]) fails :unanswered
 }
 
+test "it notices any one backup whose log differs" {
+  lagging = each(0..3)
+  var unfinished = Rush(Settings { loss: 20 })
+  while differing_backups(unfinished) != [lagging] { unfinished.step() }
+  expect check(unfinished) fails :diverged
+}
+
+fn differing_backups(unfinished: Rush) -> List<Size> {
+  cluster = unfinished.simulation.cluster
+  cluster.backups.filter(each => each.log != cluster.primary.ledger.log).map(each => each.index)
+}
+
+test "where the logs agree, it goes on to the history" {
+  var unfinished = Rush(Settings { updates: 0 })
+  unfinished.step()
+  expect check(unfinished) fails :unanswered
+}
+
 type Few = Int where 1 <= it <= 5
 type Some = Int where 0 <= it <= 60
 

@@ -66,3 +66,19 @@ test "settings that can't work are refused" with scenarios {
     expect refused.stderr.contains(option.cut(' ').0)
   })
 }
+
+// No finished rush fails its audit, so this one stops before the backups have its first update.
+fn conclude_too_soon() -> u8 {
+  var unfinished = Rush(Settings {})
+  while unfinished.simulation.cluster.primary.ledger.log.is_empty() { unfinished.step() }
+  conclude(unfinished)
+}
+
+test "a failed audit exits with 1, and says why" with scenarios {
+  scenarios.run(conclude_too_soon, autostart: false, () => {
+    failed = run_command("")
+    expect failed.exit_code == 1
+    expect failed.stderr == "rush: the audit failed: a backup's log differs from the primary's\n"
+    expect failed.stdout.starts_with("A rush of") and not failed.stdout.contains("Audit passed")
+  })
+}

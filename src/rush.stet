@@ -58,11 +58,17 @@ pub type Rush {
 
 // Runs until every request is answered, every crash has happened and the backups have caught up.
 pub fn run(settings: Settings) -> Rush {
+  var rush = Rush(settings)
+  while not rush.is_over() { rush.step() }
+  rush
+}
+
+pub fn Rush.new(settings: Settings) -> Rush {
   cluster = Cluster(settings.witnesses, settings.backups, settings.shoppers)
   faults = Faults { loss: settings.loss, repeats: settings.repeats, delays: settings.delays }
   requests = settings.updates + settings.reads
   var rng = random.stream(settings.seed, 1)
-  var rush = Rush {
+  Rush {
     settings,
     simulation: Simulation(cluster, faults, random.stream(settings.seed, 0)),
     planned_crashes: plan_crashes(settings.crashes, requests, edit rng),
@@ -71,16 +77,14 @@ pub fn run(settings: Settings) -> Rush {
     updates_left: settings.updates,
     reads_left: settings.reads,
   }
+}
 
-  while not rush.is_over() {
-    rush.start_requests()
-    rush.crash_primary_if_due()
-    rush.start_outage_if_due()
-    rush.run_tick()
-    rush.note_recovery()
-  }
-
-  rush
+pub fn Rush.step(edit self) {
+  @start_requests()
+  @crash_primary_if_due()
+  @start_outage_if_due()
+  @run_tick()
+  @note_recovery()
 }
 
 fn Rush.is_over(self) -> Bool {
