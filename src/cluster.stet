@@ -80,6 +80,14 @@ pub fn Cluster.deliver(edit self, message: Message) -> Reaction {
   claim @follows(old self, result.sent)
   claim if result.outcome is some(:acknowledged(update, _)) { @acknowledged.has(update) }
 
+  // An update is acknowledged early only when every witness has stored it. One may have let go of
+  // it while its answer was on the way, but only because every backup has it.
+  claim if result.outcome is some(:acknowledged(update, :fast)) {
+    every witness in @witnesses {
+      witness.has_stored(update) and (witness.holds(update) or @is_at_every_backup(update))
+    }
+  }
+
   // The slow path ends only when every backup has the update.
   claim if result.outcome is some(:acknowledged(update, :conflict | :fallback)) {
     @is_at_every_backup(update)

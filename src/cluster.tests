@@ -8,6 +8,8 @@ type Adversary {
   acknowledged: List<Update> = [],
   // For each shopper, how many updates had been acknowledged when its request began.
   known: Map<Size, Size> = Map(),
+  // Each witness, with each update that it has been seen to hold.
+  stored: Set<(Size, Update)> = Set(),
 }
 
 fn Adversary.begin(edit self, index: Size, wish: Wish) {
@@ -19,6 +21,10 @@ fn Adversary.begin(edit self, index: Size, wish: Wish) {
 fn Adversary.deliver(edit self, message: Message) {
   reaction = @cluster.deliver(message)
   @in_flight += reaction.sent
+  if message is :to_witness(index, _) {
+    for _, update in @cluster.witnesses[index].held { @stored.add((index, update)) }
+  }
+
   outcome = reaction.outcome else return
   @check_outcome(outcome)
   if outcome is :acknowledged(update, _) { @acknowledged.push(update) }
@@ -30,8 +36,9 @@ fn Adversary.earlier_updates(self, index: Size, cart_id: Size) -> List<Update> {
 
 fn Adversary.check_outcome(self, outcome: Outcome) {
   match outcome {
-    :acknowledged(update, route) =>
-      expect route is :fast or @cluster.backups.all(each => each.log.has(update))
+    :acknowledged(update, :fast) =>
+      expect @cluster.witnesses.all(each => @stored.has((each.index, update)))
+    :acknowledged(update, _) => expect @cluster.backups.all(each => each.log.has(update))
     :seen(request, snapshot) => for each in @cluster.backups {
       shown = each.log[..snapshot.version].filter(update => update.cart == request.cart)
       expect @earlier_updates(request.id.shopper, request.cart).all(update => shown.has(update))

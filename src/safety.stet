@@ -121,6 +121,7 @@ pub spec fn Servers.admits_to_shopper(self, message: ToShopper) -> Bool {
         and @primary.phase is :serving(some(replay))
         and replay.witness == index
       @witnesses.get(index) is some(witness)
+        and witness.has_stored(update)
         and (witness.holds(update) or @durable.has(update))
         and (not was_replayed or log.has(update))
     }

@@ -9,9 +9,17 @@ pub type Witness {
   pub readonly epoch: Epoch = 0,
   pub readonly is_frozen: Bool = false,
   pub readonly held: Map<CartId, Update> = Map(),
+  ever_held: ProofOnly<List<Update>> = proof_only([]),
 }
   // A witness never holds two updates of one cart.
   claim every cart, update in @held { update.cart == cart }
+  // It has stored just those updates that it holds now, or held after an earlier step.
+  claim every _, update in @held { @has_stored(update) }
+  claim every method {
+    every update: Update {
+      @has_stored(update) == ((old self).has_stored(update) or @holds(update))
+    }
+  }
 
 pub fn Witness.new(index: Size) -> Witness { Witness { index } }
 
@@ -20,6 +28,8 @@ pub fn Witness.holds(self, update: Update) -> Bool {
 
   @held.get(update.cart) == update
 }
+
+pub spec fn Witness.has_stored(self, update: Update) -> Bool { @ever_held.has(update) }
 
 pub spec fn Witness.may_send(self, message: Message) -> Bool {
   match message {
@@ -34,7 +44,8 @@ pub spec fn Witness.may_send(self, message: Message) -> Bool {
 
 // What a message may do to a witness. Only a release takes an update away or ends a freeze.
 pub spec fn Witness.may_become(self, next: Witness, message: ToWitness) -> Bool {
-  next.index == @index and match message {
+  remembers = every update in @ever_held { next.has_stored(update) }
+  next.index == @index and remembers and match message {
     :store(_) => next.epoch == @epoch
       and next.is_frozen == @is_frozen
       and (not @is_frozen or identical(next.held, @held))
@@ -80,6 +91,7 @@ fn Witness.store(edit self, update: Update) -> List<Message> {
   if @is_frozen { return [] }
   if @held.has(update.cart) and not @holds(update) { return [:to_shopper(:conflicted(update))] }
   @held[update.cart] = update
+  @ever_held = proof_only(@ever_held + [update])
   [:to_shopper(:stored(update, @epoch, @index))]
 }
 

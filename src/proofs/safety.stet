@@ -66,8 +66,11 @@ pub proof fn acknowledgment_is_kept(
   require shopper.may_conclude(latest, :acknowledged(update, route))
   claim servers.keeps(update)
 
+  spec is_witnessed = every witness in servers.witnesses { witness.has_stored(update) }
+  claim if route is :fast { is_witnessed }
+
   prove every epoch: Epoch {
-    if shopper.has_every_answer(latest, update, epoch) { servers.keeps(update) }
+    if shopper.has_every_answer(latest, update, epoch) { servers.keeps(update) and is_witnessed }
   } by {
     prove every index in 0..shopper.witness_count {
       servers.admits(:to_shopper(:stored(update, epoch, index)))
