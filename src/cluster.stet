@@ -98,6 +98,13 @@ pub fn Cluster.deliver(edit self, message: Message) -> Reaction {
     snapshot.is_from(@durable, request.cart)
   }
 
+  // A recovery lists just the updates that its witness really holds and the backup's log lacked.
+  claim if old @primary.phase is not :serving(_) and @primary.phase is :serving(found) {
+    found is some(replay)
+      and @witnesses.get(replay.witness) is some(witness)
+      and replay.is_account_of(witness.held.values(), old @primary.ledger.log, @primary.ledger.log)
+  }
+
   match message {
     :to_primary(body) => Reaction { sent: @deliver_to_primary(body) }
     :to_witness(index, body) => Reaction { sent: @deliver_to_witness(index, body) }

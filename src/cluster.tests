@@ -1,6 +1,7 @@
 // An adversary drives a small cluster, and may deliver any message at any time, or again, or never.
 import random
 import ./cart { Change, Update }
+import ./primary { Replay }
 
 type Adversary {
   cluster: Cluster,
@@ -10,6 +11,8 @@ type Adversary {
   known: Map<Size, Size> = Map(),
   // Each witness, with each update that it has been seen to hold.
   stored: Set<(Size, Update)> = Set(),
+  // The backup's log that the latest replacement took.
+  fetched: List<Update> = [],
 }
 
 fn Adversary.begin(edit self, index: Size, wish: Wish) {
@@ -19,8 +22,14 @@ fn Adversary.begin(edit self, index: Size, wish: Wish) {
 }
 
 fn Adversary.deliver(edit self, message: Message) {
+  phase = @cluster.primary.phase
   reaction = @cluster.deliver(message)
   @in_flight += reaction.sent
+  if phase is :fetching_log and message is :to_primary(:fetched(_, log)) { @fetched = log }
+  if phase is :freezing(_) and @cluster.primary.phase is :serving(some(replay)) {
+    @check_replay(replay)
+  }
+
   if message is :to_witness(index, _) {
     for _, update in @cluster.witnesses[index].held { @stored.add((index, update)) }
   }
@@ -42,15 +51,27 @@ fn Adversary.check_outcome(self, outcome: Outcome) {
     :seen(request, snapshot) => for each in @cluster.backups {
       shown = each.log[..snapshot.version].filter(update => update.cart == request.cart)
       expect @earlier_updates(request.id.shopper, request.cart).all(update => shown.has(update))
-
-      var scarves = 0
-      for update in shown {
-        scarves = if update.change is :clear { 0 } else { scarves + 1 }
-      }
-
-      expect snapshot.contents.quantity(:scarf) == scarves
+      expect snapshot.contents.quantity(:scarf) == scarves_in(request.cart, shown)
     }
   }
+}
+
+fn Adversary.check_replay(self, replay: Replay) {
+  held = @cluster.witnesses[replay.witness].held.values()
+  expect replay.held_count == held.size
+  expect replay.restored.map(each => each.update) == held.filter(update => not @fetched.has(update))
+  for each in replay.restored {
+    expect each.contents.quantity(:scarf) == scarves_in(each.update.cart, @fetched + [each.update])
+  }
+}
+
+fn scarves_in(cart_id: Size, log: [Update]) -> Int {
+  var scarves = 0
+  for update in log.filter(each => each.cart == cart_id) {
+    scarves = if update.change is :clear { 0 } else { scarves + 1 }
+  }
+
+  scarves
 }
 
 fn Adversary.check_survival(self) {

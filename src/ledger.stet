@@ -35,6 +35,10 @@ pub spec fn keeps_order_of(log: [Update], source: [Update]) -> Bool {
   }
 }
 
+pub spec fn missing_from(log: [Update], updates: [Update]) -> [Update] {
+  updates.filter(update => not log.has(update))
+}
+
 pub spec fn Snapshot.is_from(self, log: [Update], cart: CartId) -> Bool {
   @version <= log.size and @contents.is_result_of(log[..@version], cart)
 }
@@ -80,8 +84,13 @@ pub fn Ledger.replay(edit self, updates: [Update]) {
   }
 
   claim if (old @log).is_empty() { keeps_order_of(@log, updates) }
+  claim if has_no_repeats(updates) { @log == old @log + missing_from(old @log, updates) }
 
   for at, update in updates {
+    invariant if has_no_repeats(updates) {
+      @log == old @log + missing_from(old @log, updates[..at])
+    }
+
     invariant if (old @log).is_empty() and has_no_repeats(updates[..at]) { @log == updates[..at] }
 
     @apply(update)

@@ -1,7 +1,7 @@
 // The primary puts updates in order, answers at once where it may, and copies its log to backups.
 // A replacement first takes the log of one backup, and then replays one frozen witness on top.
 import ./cart { Contents, Update }
-import ./ledger { Ledger, Version, keeps_order_of }
+import ./ledger { Ledger, Version, has_no_repeats, keeps_order_of, missing_from }
 import ./messages { Epoch, Message, Read, ToPrimary, ToShopper }
 
 // How long a replacement asks one witness to freeze before it tries the next.
@@ -15,6 +15,18 @@ pub type Phase =
 // What a replacement found at the witness: `restored` are the updates that the backup lacked.
 pub data Replay { witness: Size, held_count: Size, restored: List<Restored> }
 pub data Restored { update: Update, contents: Contents }
+
+// Whether this lists, once each, just the updates that were held and not fetched, with their carts
+// as the replayed log leaves them.
+pub spec fn Replay.is_account_of(self, held: [Update], fetched: [Update], log: [Update]) -> Bool {
+  updates = @restored.map(each => each.update)
+  @held_count == held.size
+    and has_no_repeats(updates)
+    and every update: Update {
+      updates.has(update) == (held.has(update) and not fetched.has(update))
+    }
+    and every each in @restored { each.contents.is_result_of(log, each.update.cart) }
+}
 
 // A reply that may leave once the log is backed up as far as `version`.
 pub data Waiting { version: Version, reply: ToShopper }
@@ -123,6 +135,21 @@ pub fn Primary.receive(edit self, message: ToPrimary) -> List<Message> {
   claim (old self).may_become(self, message)
   claim every sent in result { @may_send(sent) }
 
+  spec before = old @ledger.log
+
+  // The log changes only by a backup's log, then what it lacks of a witness's, and then new
+  // updates.
+  claim match (old @phase, message) {
+    (:fetching_log, :fetched(epoch, log)) if epoch == @epoch => if has_no_repeats(log) {
+      @ledger.log == log
+    }
+    (:freezing(_), :frozen(epoch, _, held)) if epoch == @epoch => @phase is :serving(some(replay))
+      and replay.is_account_of(held, before, @ledger.log)
+      and if has_no_repeats(held) { @ledger.log == before + missing_from(before, held) }
+    (:serving(_), :execute(update)) if not before.has(update) => @ledger.log == before + [update]
+    else => @ledger.log == before
+  }
+
   match @phase {
     :serving(_) => return @serve(message)
     :fetching_log => if message is :fetched(epoch, log) and epoch == @epoch { @adopt(log) }
@@ -160,6 +187,9 @@ fn Primary.adopt(edit self, log: [Update]) {
 // Any witness will do too, since an update is only acknowledged early once they all have it.
 // None of the recovered log counts as backed up yet, so reads of it wait.
 fn Primary.replay(edit self, witness: Size, held: [Update]) {
+  claim @phase is :serving(some(replay))
+    and replay.is_account_of(held, old @ledger.log, @ledger.log)
+
   fetched = @ledger.log.size
   @ledger.replay(held)
   restored = @ledger.log[fetched..].map(update => Restored {
