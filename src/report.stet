@@ -1,6 +1,7 @@
 // Describes a finished rush.
 import ./cart { Change, Update }
 import ./messages { Node }
+import ./primary { Restored }
 import ./rush { Crash, Rush }
 import ./shopper { Outcome, Route }
 
@@ -85,13 +86,21 @@ fn describe_crash(crash: Crash, fast: Set<Update>) -> Text {
   held = replay.held_count.with_noun("update", "updates")
   carts = replay.restored.size.with_noun("cart", "carts")
   text += "It froze witness {replay.witness}, found {held} there, and recovered {carts}.\n"
-  for restored in replay.restored.sorted_by(each => each.update.cart) {
-    update = restored.update
-    remark = if fast.has(update) { ", acknowledged early" } else { "" }
-    text += "  cart {update.cart} ({describe_change(update.change)}{remark}): {restored.contents}\n"
-  }
+  text + cart_lines(replay.restored, fast).join("")
+}
 
-  text
+fn cart_lines(restored: [Restored], fast: Set<Update>) -> List<Text> {
+  // Each recovered cart has its line, and there are no others.
+  claim result.size == restored.size
+  claim every each in restored { result.has(cart_line(each, fast)) }
+
+  restored.sorted_by(each => each.update.cart).map(each => cart_line(each, fast))
+}
+
+fn cart_line(restored: Restored, fast: Set<Update>) -> Text {
+  update = restored.update
+  remark = if fast.has(update) { ", acknowledged early" } else { "" }
+  "  cart {update.cart} ({describe_change(update.change)}{remark}): {restored.contents}\n"
 }
 
 fn describe_change(change: Change) -> Text {

@@ -175,6 +175,18 @@ fn Rush.run_tick(edit self) {
 }
 
 fn Rush.note_recovery(edit self) {
+  // The latest crash gets the replacement's own account, and no other record changes.
+  claim @crashes.size == old @crashes.size
+  claim every at, was in old @crashes {
+    if at == @crashes.size - 1
+        and was.recovery is none
+        and @simulation.cluster.primary.phase is :serving(some(found)) {
+      @crashes[at].recovery?.replay == found
+    } else {
+      @crashes[at] == was
+    }
+  }
+
   :serving(some(replay)) = @simulation.cluster.primary.phase else return
   edit crash = @crashes[@crashes.size - 1]
   if crash.recovery is none { crash.recovery = Recovery { at: @simulation.now(), replay } }
