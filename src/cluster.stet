@@ -1,12 +1,15 @@
 // All the nodes together. It hands each message to its node, and knows nothing about time or
 // delivery.
 import ./backup { Backup }
-import ./cart { Update }
+import ./cart { CartId, Item, Update, quantity_after }
+import ./ledger { has_no_repeats, missing_from }
 import ./messages { Message, Node, ToBackup, ToPrimary, ToShopper, ToWitness }
 import ./primary { NodeCount, Primary }
 import ./safety { Servers }
 import ./shopper { Outcome, Shopper, Wish }
 import ./witness { Witness }
+
+part proofs/replay
 
 pub type Cluster {
   pub readonly primary: Primary,

@@ -1,6 +1,6 @@
 // An adversary drives a small cluster, and may deliver any message at any time, or again, or never.
 import random
-import ./cart { Change, Update }
+import ./cart { Change }
 import ./primary { Replay }
 
 type Adversary {

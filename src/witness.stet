@@ -21,6 +21,12 @@ pub type Witness {
     }
   }
 
+pub spec fn are_independent(updates: [Update]) -> Bool {
+  every later in 0..updates.size {
+    every earlier in 0..later { updates[earlier].cart != updates[later].cart }
+  }
+}
+
 pub fn Witness.new(index: Size) -> Witness { Witness { index } }
 
 pub fn Witness.holds(self, update: Update) -> Bool {

@@ -14,16 +14,27 @@ pub proof fn order_cannot_matter(
 
   claim quantity_after(log + shuffled, cart, item) == quantity_after(log + held, cart, item)
 
+  independent_updates_commute(log, held, shuffled, cart, item)
+}
+
+pub proof fn independent_updates_commute(
+  log: [Update],
+  held: [Update],
+  shuffled: [Update],
+  cart: CartId,
+  item: Item,
+) {
+  require are_independent(held), is_permutation(shuffled, held)
+  claim quantity_after(log + shuffled, cart, item) == quantity_after(log + held, cart, item)
+
   prove held.count(update => update.cart == cart) <= 1 by { one_for_each_cart(held, cart) }
   prove shuffled.filter(update => update.cart == cart) == held.filter(update => update.cart == cart)
+
   other_carts_are_ignored(log, held, cart, item)
 }
 
 proof fn one_for_each_cart(held: [Update], cart: CartId) {
-  require every later in 0..held.size {
-    every earlier in 0..later { held[earlier].cart != held[later].cart }
-  }
-
+  require are_independent(held)
   claim held.count(update => update.cart == cart) <= 1
 }
 
