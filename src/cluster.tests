@@ -150,3 +150,17 @@ test "an update that reaches the witnesses after the freeze isn't acknowledged" 
   adversary.deliver_all(_ => true)
   expect adversary.acknowledged == []
 }
+
+test "the same wish twice takes effect twice, even across a crash" {
+  var adversary = Adversary { cluster: Cluster(3, 2, 1) }
+  for _ in 0..2 {
+    adversary.begin(0, :change(0, :add(:scarf, 1)))
+    adversary.deliver_all(_ => true)
+    adversary.in_flight += adversary.cluster.tick(:primary) + adversary.cluster.tick(:shopper(0))
+    adversary.deliver_all(_ => true)
+    adversary.recover()
+  }
+
+  expect adversary.acknowledged.size == 2
+  expect "{adversary.cluster.primary.ledger.snapshot(0).contents}" == "scarf x2"
+}

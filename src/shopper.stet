@@ -13,6 +13,24 @@ pub fn Wish.cart(self) -> CartId {
   }
 }
 
+// A wish, with the id that it's sent under.
+pub data Request { id: RequestId, wish: Wish }
+
+pub spec fn Request.of_update(update: Update) -> Request {
+  Request { id: update.id, wish: :change(update.cart, update.change) }
+}
+
+pub spec fn Request.of_read(look: Read) -> Request {
+  Request { id: look.id, wish: :look(look.cart) }
+}
+
+pub spec fn Request.of_outcome(outcome: Outcome) -> Request {
+  match outcome {
+    :acknowledged(update, _) => Request.of_update(update)
+    :seen(look, _) => Request.of_read(look)
+  }
+}
+
 pub type Task = idle | updating(Attempt) | reading(Read)
 
 // An update, and what has been heard of it so far.
@@ -49,21 +67,45 @@ pub type Shopper {
   pub readonly index: Size,
   pub readonly witness_count: Size,
   pub readonly task: Task = :idle,
-  request_count: Size = 0,
+  pub readonly request_count: Size = 0,
   ticks_waited: Size = 0,
 }
   claim if @task is :updating(attempt) { attempt.stored_in.size == @witness_count }
+  // Only `begin` touches the counter, so no id is given out twice.
+  claim every method { @index == old @index }
+  claim every method except [begin] { @request_count == old @request_count }
 
 pub fn Shopper.new(index: Size, witness_count: Size) -> Shopper { Shopper { index, witness_count } }
+
+pub spec fn Shopper.next_id(self) -> RequestId {
+  RequestId { shopper: @index, number: @request_count }
+}
+
+pub spec fn Shopper.open_request(self) -> Request? {
+  match @task {
+    :idle => none
+    :updating(attempt) => Request.of_update(attempt.update)
+    :reading(look) => Request.of_read(look)
+  }
+}
+
+// A shopper sends nothing but its open request.
+pub spec fn Shopper.may_send(self, message: Message) -> Bool {
+  match message {
+    :to_primary(:execute(update)) | :to_witness(_, :store(update)) =>
+      @open_request() == Request.of_update(update)
+    :to_primary(:show(look)) => @open_request() == Request.of_read(look)
+    else => false
+  }
+}
 
 pub fn Shopper.begin(edit self, wish: Wish) -> List<Message> {
   require @task is :idle
 
   // Each request has a new id, so that an honest second "add a scarf" isn't taken for a repeat.
   claim @request_count == old @request_count + 1
-  claim if @task is :updating(attempt) {
-    attempt.update.id == RequestId { shopper: @index, number: old @request_count }
-  }
+  claim @open_request() == Request { id: (old self).next_id(), wish }
+  claim every sent in result { @may_send(sent) }
 
   id = RequestId { shopper: @index, number: @request_count }
   @request_count += 1
@@ -80,6 +122,9 @@ pub fn Shopper.begin(edit self, wish: Wish) -> List<Message> {
 }
 
 pub fn Shopper.tick(edit self) -> List<Message> {
+  claim @task == old @task
+  claim every sent in result { @may_send(sent) }
+
   @ticks_waited += 1
   if @ticks_waited % ticks_per_retry == 0 { @requests() } else { [] }
 }
@@ -121,6 +166,12 @@ pub fn Shopper.receive(edit self, message: ToShopper) -> Outcome? {
   claim if result is some(ending) { (old self).may_conclude(message, ending) }
   claim every answer: ToShopper {
     if @has_heard(answer) { answer == message or (old self).has_heard(answer) }
+  }
+
+  // A request stays open until it ends with an outcome of its own.
+  claim match result {
+    some(ending) => (old self).open_request() == Request.of_outcome(ending) and @task is :idle
+    none => @open_request() == (old self).open_request()
   }
 
   outcome: Outcome? = match edit @task {
