@@ -2,11 +2,12 @@
 // delivery.
 import ./backup { Backup }
 import ./cart { CartId, Item, Update, quantity_after }
+import ./history { History }
 import ./ledger { has_no_repeats, missing_from }
 import ./messages { Message, Node, ToBackup, ToPrimary, ToShopper, ToWitness }
 import ./primary { NodeCount, Primary }
 import ./safety { Servers }
-import ./shopper { Outcome, Shopper, Wish }
+import ./shopper { Outcome, Request, Shopper, Wish }
 import ./witness { Witness }
 
 part proofs/replay
@@ -18,6 +19,7 @@ pub type Cluster {
   pub readonly shoppers: List<Shopper>,
   acknowledged: ProofOnly<List<Update>> = proof_only([]),
   durable: ProofOnly<List<Update>> = proof_only([]),
+  history: ProofOnly<History> = proof_only(History()),
 }
   // Every acknowledged update is at every backup, or else at every witness.
   claim every update in @acknowledged {
@@ -32,13 +34,28 @@ pub type Cluster {
   claim every method { (old @durable).is_prefix_of(@durable) }
   // No acknowledgment is taken back.
   claim every method { (old @acknowledged).is_prefix_of(@acknowledged) }
+  // The log has only what shoppers asked for, and no request twice.
+  claim @history.has_all(@primary.ledger.log)
+  claim every at, update in @primary.ledger.log {
+    every earlier in 0..at { @primary.ledger.log[earlier].id != update.id }
+  }
+  claim every method except [begin] { identical(@history.wishes, old @history.wishes) }
   // These are the reasons for those.
   claim @servers().is_sound()
   claim every update in @acknowledged { @servers().keeps(update) }
   claim every shopper in @shoppers { @servers().admits_shopper(shopper) }
+  claim @history.explains(@servers())
+  claim every index, shopper in @shoppers {
+    shopper.index == index and @history.admits_shopper(shopper)
+  }
 
-pub spec fn Cluster.servers(self) -> Servers {
+spec fn Cluster.servers(self) -> Servers {
   Servers { primary: @primary, witnesses: @witnesses, backups: @backups, durable: @durable }
+}
+
+// Whether some node could have sent this message.
+pub spec fn Cluster.admits(self, message: Message) -> Bool {
+  @servers().admits(message) and @history.admits(message)
 }
 
 spec fn Cluster.is_at_every_backup(self, update: Update) -> Bool {
@@ -51,8 +68,8 @@ spec fn Cluster.is_at_every_witness(self, update: Update) -> Bool {
 
 // Whether all that could be delivered before a step still can be, along with what the step sent.
 pub spec fn Cluster.follows(self, before: Cluster, sent: [Message]) -> Bool {
-  every message in sent { @servers().admits(message) } and every message: Message {
-    if before.servers().admits(message) { @servers().admits(message) }
+  every message in sent { @admits(message) } and every message: Message {
+    if before.admits(message) { @admits(message) }
   }
 }
 
@@ -75,13 +92,30 @@ pub fn Cluster.new(
 pub fn Cluster.begin(edit self, shopper: Size, wish: Wish) -> List<Message> {
   claim @follows(old self, result)
 
-  @shoppers[shopper].begin(wish)
+  spec request = Request { id: (old @shoppers)[shopper].next_id(), wish }
+
+  // The wish gets an id that no request has had.
+  claim not (old @history).wishes.has(request.id)
+  claim identical(@history, (old @history).with_request(request))
+  claim @shoppers[shopper].open_request() == request
+
+  sent = @shoppers[shopper].begin(wish)
+  @history = proof_only(@history.with_request(request))
+  proof history.request_begins(old @history, (old self).servers(), request)
+  sent
 }
 
 pub fn Cluster.deliver(edit self, message: Message) -> Reaction {
-  proved require @servers().admits(message)
+  proved require @admits(message)
   claim @follows(old self, result.sent)
   claim if result.outcome is some(:acknowledged(update, _)) { @acknowledged.has(update) }
+
+  // An outcome answers its shopper's open request, with the cart and the change that were asked
+  // for.
+  claim if result.outcome is some(outcome) {
+    request = Request.of_outcome(outcome)
+    @history.has(request) and (old @shoppers)[request.id.shopper].open_request() == request
+  }
 
   // An update is acknowledged early only when every witness has stored it. One may have let go of
   // it while its answer was on the way, but only because every backup has it.
@@ -131,13 +165,14 @@ pub fn Cluster.crash_primary(edit self) {
   claim @follows(old self, [])
 
   @primary = @primary.replacement()
+  @history = proof_only(@history.with_crash())
 
   // No promise to a shopper rested on the dead primary's memory alone.
   proof safety.primary_crashes((old self).servers(), @primary)
 }
 
 fn Cluster.deliver_to_primary(edit self, body: ToPrimary) -> List<Message> {
-  proved require @servers().admits(:to_primary(body))
+  proved require @admits(:to_primary(body))
   claim @follows(old self, result)
 
   spec before = @servers()
@@ -145,11 +180,14 @@ fn Cluster.deliver_to_primary(edit self, body: ToPrimary) -> List<Message> {
   @durable = proof_only(before.with_primary(@primary).durable)
   proof safety.primary_step(before, body, @primary)
   proof safety.primary_sends(before.with_primary(@primary))
+  @history = proof_only(@history.with_log_of(@primary))
+  proof history.primary_step(old @history, before, body, @primary)
+  proof history.primary_sends(@history, before.with_primary(@primary))
   sent
 }
 
 fn Cluster.deliver_to_witness(edit self, index: Size, body: ToWitness) -> List<Message> {
-  proved require @servers().admits(:to_witness(index, body))
+  proved require @admits(:to_witness(index, body))
   claim @follows(old self, result)
 
   sent = @witnesses[index].receive(body)
@@ -158,7 +196,7 @@ fn Cluster.deliver_to_witness(edit self, index: Size, body: ToWitness) -> List<M
 }
 
 fn Cluster.deliver_to_backup(edit self, index: Size, body: ToBackup) -> List<Message> {
-  proved require @servers().admits(:to_backup(index, body))
+  proved require @admits(:to_backup(index, body))
   claim @follows(old self, result)
 
   sent = @backups[index].receive(body)
@@ -169,7 +207,7 @@ fn Cluster.deliver_to_backup(edit self, index: Size, body: ToBackup) -> List<Mes
 }
 
 fn Cluster.deliver_to_shopper(edit self, body: ToShopper) -> Outcome? {
-  proved require @servers().admits(:to_shopper(body))
+  proved require @admits(:to_shopper(body))
 
   index = body.request().shopper
   outcome = @shoppers[index].receive(body)

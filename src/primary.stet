@@ -98,6 +98,19 @@ pub spec fn Primary.may_enter_phase(self, next: Primary, message: ToPrimary) -> 
   }
 }
 
+// The log takes a backup's log, then what that lacks of a witness's updates, and then new ones.
+pub spec fn Primary.may_log(self, next: [Update], message: ToPrimary) -> Bool {
+  log = @ledger.log
+  match (@phase, message) {
+    (:fetching_log, :fetched(epoch, fetched)) if epoch == @epoch =>
+      not has_no_repeats(fetched) or next == fetched
+    (:freezing(_), :frozen(epoch, _, held)) if epoch == @epoch =>
+      not has_no_repeats(held) or next == log + missing_from(log, held)
+    (:serving(_), :execute(update)) if not log.has(update) => next == log + [update]
+    else => next == log
+  }
+}
+
 pub spec fn Primary.differs_only_in_ticks(self, next: Primary) -> Bool {
   next.epoch == @epoch
     and next.ledger.log == @ledger.log
@@ -107,7 +120,7 @@ pub spec fn Primary.differs_only_in_ticks(self, next: Primary) -> Bool {
 }
 
 pub spec fn Primary.is_replacement_for(self, dead: Primary) -> Bool {
-  @epoch > dead.epoch
+  @epoch == dead.epoch + 1
     and @phase is :fetching_log
     and @copied.size == dead.copied.size
     and every version in @copied { version == 0 }
@@ -134,20 +147,9 @@ pub fn Primary.replacement(self) -> Primary {
 pub fn Primary.receive(edit self, message: ToPrimary) -> List<Message> {
   claim (old self).may_become(self, message)
   claim every sent in result { @may_send(sent) }
-
-  spec before = old @ledger.log
-
-  // The log changes only by a backup's log, then what it lacks of a witness's, and then new
-  // updates.
-  claim match (old @phase, message) {
-    (:fetching_log, :fetched(epoch, log)) if epoch == @epoch => if has_no_repeats(log) {
-      @ledger.log == log
-    }
-    (:freezing(_), :frozen(epoch, _, held)) if epoch == @epoch => @phase is :serving(some(replay))
-      and replay.is_account_of(held, before, @ledger.log)
-      and if has_no_repeats(held) { @ledger.log == before + missing_from(before, held) }
-    (:serving(_), :execute(update)) if not before.has(update) => @ledger.log == before + [update]
-    else => @ledger.log == before
+  claim (old self).may_log(@ledger.log, message)
+  claim if old @phase is :freezing(_) and message is :frozen(epoch, _, held) and epoch == @epoch {
+    @phase is :serving(some(replay)) and replay.is_account_of(held, old @ledger.log, @ledger.log)
   }
 
   match @phase {

@@ -11,7 +11,7 @@ pub type Simulation {
   down_until: Map<Node, Duration> = Map(),
 }
   claim every message: Message {
-    if @network.carries(message) { @cluster.servers().admits(message) }
+    if @network.carries(message) { @cluster.admits(message) }
   }
 
 pub fn Simulation.new(take cluster: Cluster, faults: Faults, rng: random.Rng) -> Simulation {

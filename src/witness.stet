@@ -51,7 +51,11 @@ pub spec fn Witness.may_send(self, message: Message) -> Bool {
 // What a message may do to a witness. Only a release takes an update away or ends a freeze.
 pub spec fn Witness.may_become(self, next: Witness, message: ToWitness) -> Bool {
   remembers = every update in @ever_held { next.has_stored(update) }
-  next.index == @index and remembers and match message {
+  invents_nothing = every update: Update {
+    if next.holds(update) { @holds(update) or message == :store(update) }
+  }
+
+  next.index == @index and remembers and invents_nothing and match message {
     :store(_) => next.epoch == @epoch
       and next.is_frozen == @is_frozen
       and (not @is_frozen or identical(next.held, @held))
