@@ -39,7 +39,19 @@ pub type Cluster {
   claim every at, update in @primary.ledger.log {
     every earlier in 0..at { @primary.ledger.log[earlier].id != update.id }
   }
-  claim every method except [begin] { identical(@history.wishes, old @history.wishes) }
+  // An update is applied on top of each update of its cart that was acknowledged before it began.
+  claim @history.is_in_order(@primary.ledger.log)
+  claim every backup in @backups { @history.is_in_order(backup.log) }
+  // Only `begin` changes the record of requests.
+  claim every method except [begin] {
+    identical(@history.wishes, old @history.wishes)
+      and identical(@history.starts, old @history.starts)
+  }
+  // "Every witness" and "every backup" never mean fewer than there were, or none.
+  claim @witnesses.size > 0 and @backups.size > 0
+  claim every method {
+    @witnesses.size == old @witnesses.size and @backups.size == old @backups.size
+  }
   // These are the reasons for those.
   claim @servers().is_sound()
   claim every update in @acknowledged { @servers().keeps(update) }
@@ -55,7 +67,7 @@ spec fn Cluster.servers(self) -> Servers {
 
 // Whether some node could have sent this message.
 pub spec fn Cluster.admits(self, message: Message) -> Bool {
-  @servers().admits(message) and @history.admits(message)
+  @servers().admits(message) and @history.admits(message, @durable)
 }
 
 spec fn Cluster.is_at_every_backup(self, update: Update) -> Bool {
@@ -96,12 +108,20 @@ pub fn Cluster.begin(edit self, shopper: Size, wish: Wish) -> List<Message> {
 
   // The wish gets an id that no request has had.
   claim not (old @history).wishes.has(request.id)
-  claim identical(@history, (old @history).with_request(request))
+  claim identical(@history, (old @history).with_request(request, @acknowledged + @durable))
   claim @shoppers[shopper].open_request() == request
 
+  // All that has been acknowledged, or that a read could have shown, precedes it.
+  claim every update in @acknowledged + @durable { @history.precedes(update, request.id) }
+
   sent = @shoppers[shopper].begin(wish)
-  @history = proof_only(@history.with_request(request))
-  proof history.request_begins(old @history, (old self).servers(), request)
+  @history = proof_only(@history.with_request(request, @acknowledged + @durable))
+  proof history.request_begins(
+    old @history,
+    (old self).servers(),
+    request,
+    @acknowledged + @durable,
+  )
   sent
 }
 
@@ -133,6 +153,11 @@ pub fn Cluster.deliver(edit self, message: Message) -> Reaction {
   // A read shows a cart that is made of backed-up updates alone.
   claim if result.outcome is some(:seen(request, snapshot)) {
     snapshot.is_from(@durable, request.cart)
+  }
+
+  // Those include each update of the cart that was acknowledged before the read began.
+  claim if result.outcome is some(:seen(request, snapshot)) {
+    @history.is_fresh(request, snapshot, @durable)
   }
 
   // A recovery lists just the updates that its witness really holds and the backup's log lacked.
@@ -169,6 +194,7 @@ pub fn Cluster.crash_primary(edit self) {
 
   // No promise to a shopper rested on the dead primary's memory alone.
   proof safety.primary_crashes((old self).servers(), @primary)
+  proof history.primary_crashes(old @history, (old self).servers(), @primary)
 }
 
 fn Cluster.deliver_to_primary(edit self, body: ToPrimary) -> List<Message> {
@@ -181,8 +207,7 @@ fn Cluster.deliver_to_primary(edit self, body: ToPrimary) -> List<Message> {
   proof safety.primary_step(before, body, @primary)
   proof safety.primary_sends(before.with_primary(@primary))
   @history = proof_only(@history.with_log_of(@primary))
-  proof history.primary_step(old @history, before, body, @primary)
-  proof history.primary_sends(@history, before.with_primary(@primary))
+  proof history.primary_step(old @history, before, body, @primary, sent)
   sent
 }
 
@@ -192,6 +217,7 @@ fn Cluster.deliver_to_witness(edit self, index: Size, body: ToWitness) -> List<M
 
   sent = @witnesses[index].receive(body)
   proof safety.witness_step((old self).servers(), index, body, @witnesses[index])
+  proof history.witness_step(@history, (old self).servers(), index, body, @witnesses[index])
   sent
 }
 
@@ -203,6 +229,7 @@ fn Cluster.deliver_to_backup(edit self, index: Size, body: ToBackup) -> List<Mes
 
   // Even a batch that replaces the whole log begins with all that's durable.
   proof safety.backup_step((old self).servers(), index, body, @backups[index])
+  proof history.backup_step(@history, (old self).servers(), index, body, @backups[index])
   sent
 }
 

@@ -9,6 +9,9 @@ type Adversary {
   acknowledged: List<Update> = [],
   // For each shopper, how many updates had been acknowledged when its request began.
   known: Map<Size, Size> = Map(),
+  wishes: Map<Size, Wish> = Map(),  // By shopper.
+  // Pairs of updates of one cart, where the first was acknowledged before the second began.
+  sequences: List<(Update, Update)> = [],
   // Each witness, with each update that it has been seen to hold.
   stored: Set<(Size, Update)> = Set(),
   // The backup's log that the latest replacement took.
@@ -18,7 +21,10 @@ type Adversary {
 fn Adversary.begin(edit self, index: Size, wish: Wish) {
   if @cluster.shoppers[index].task is not :idle { return }
   @known[index] = @acknowledged.size
+  @wishes[index] = wish
   @in_flight += @cluster.begin(index, wish)
+  :updating(attempt) = @cluster.shoppers[index].task else return
+  @sequences += @earlier_updates(index, wish.cart()).map(earlier => (earlier, attempt.update))
 }
 
 fn Adversary.deliver(edit self, message: Message) {
@@ -44,6 +50,7 @@ fn Adversary.earlier_updates(self, index: Size, cart_id: Size) -> List<Update> {
 }
 
 fn Adversary.check_outcome(self, outcome: Outcome) {
+  expect outcome.wish() == @wishes[outcome.request().shopper]
   match outcome {
     :acknowledged(update, :fast) =>
       expect @cluster.witnesses.all(each => @stored.has((each.index, update)))
@@ -84,6 +91,14 @@ fn Adversary.check_survival(self) {
   }
 }
 
+fn Adversary.check_order(self) {
+  applied = @cluster.primary.ledger
+  for (earlier, later) in @sequences {
+    second = applied.version_of(later) else continue
+    expect applied.version_of(earlier) is some(first) and first < second
+  }
+}
+
 fn Adversary.act(edit self, edit rng: random.Rng) {
   change: Change = if rng.chance(0.8) { :add(:scarf, 1) } else { :clear }
   match rng.below(100) {
@@ -105,7 +120,7 @@ fn Adversary.act(edit self, edit rng: random.Rng) {
 
 type Few = Int where 1 <= it <= 3
 
-test "no schedule loses or repeats an update, or shows a stale or unsafe cart" (
+test "no schedule loses, repeats or reorders an update, or shows a stale or unsafe cart" (
   seed: Int,
   witnesses: Few,
   backups: Few,
@@ -114,6 +129,7 @@ test "no schedule loses or repeats an update, or shows a stale or unsafe cart" (
   for _ in 0..1500 {
     adversary.act(edit rng)
     adversary.check_survival()
+    adversary.check_order()
   }
 }
 
@@ -163,4 +179,18 @@ test "the same wish twice takes effect twice, even across a crash" {
 
   expect adversary.acknowledged.size == 2
   expect "{adversary.cluster.primary.ledger.snapshot(0).contents}" == "scarf x2"
+}
+
+test "a later update lands on top of a fast one, though a crash wipes both from the log" {
+  var adversary = Adversary { cluster: Cluster(3, 2, 2) }
+  adversary.begin(0, :change(0, :clear))
+  adversary.deliver_all(_ => true)
+  adversary.begin(1, :change(0, :add(:scarf, 1)))
+  repeats = adversary.in_flight
+  adversary.deliver_all(_ => true)
+
+  adversary.recover()
+  for message in repeats { adversary.deliver(message) }
+  expect adversary.cluster.primary.ledger.log.map(update => update.change)
+    == [:clear, :add(:scarf, 1)]
 }

@@ -1,7 +1,7 @@
 // The primary puts updates in order, answers at once where it may, and copies its log to backups.
 // A replacement first takes the log of one backup, and then replays one frozen witness on top.
 import ./cart { Contents, Update }
-import ./ledger { Ledger, Version, has_no_repeats, keeps_order_of, missing_from }
+import ./ledger { Ledger, Snapshot, Version, has_no_repeats, keeps_order_of, missing_from }
 import ./messages { Epoch, Message, Read, ToPrimary, ToShopper }
 
 // How long a replacement asks one witness to freeze before it tries the next.
@@ -111,11 +111,30 @@ pub spec fn Primary.may_log(self, next: [Update], message: ToPrimary) -> Bool {
   }
 }
 
+pub spec fn Primary.owes(self, reply: ToShopper) -> Bool {
+  any each in @waiting { each.reply == reply }
+}
+
+// A read's answer, whether it's sent or put off, is the cart as it stood when the read arrived.
+pub spec fn Primary.may_show(self, next: Primary, message: ToPrimary, sent: [Message]) -> Bool {
+  every request: Read {
+    every snapshot: Snapshot {
+      reply = ToShopper.shown(request, snapshot)
+      if (next.owes(reply) or sent.has(:to_shopper(reply))) and not @owes(reply) {
+        @phase is :serving(_)
+          and message == :show(request)
+          and snapshot.is_latest(@ledger.log, request.cart)
+      }
+    }
+  }
+}
+
 pub spec fn Primary.differs_only_in_ticks(self, next: Primary) -> Bool {
   next.epoch == @epoch
     and next.ledger.log == @ledger.log
     and next.copied == @copied
     and next.backed_up == @backed_up
+    and next.waiting == @waiting
     and if @phase is :freezing(_) { next.phase is :freezing(_) } else { next.phase == @phase }
 }
 
@@ -148,6 +167,7 @@ pub fn Primary.receive(edit self, message: ToPrimary) -> List<Message> {
   claim (old self).may_become(self, message)
   claim every sent in result { @may_send(sent) }
   claim (old self).may_log(@ledger.log, message)
+  claim (old self).may_show(self, message, result)
   claim if old @phase is :freezing(_) and message is :frozen(epoch, _, held) and epoch == @epoch {
     @phase is :serving(some(replay)) and replay.is_account_of(held, old @ledger.log, @ledger.log)
   }
@@ -165,7 +185,7 @@ pub fn Primary.receive(edit self, message: ToPrimary) -> List<Message> {
 
 pub fn Primary.tick(edit self) -> List<Message> {
   claim (old self).differs_only_in_ticks(self)
-  claim every sent in result { @may_send(sent) }
+  claim every sent in result { @may_send(sent) and sent is not :to_shopper(_) }
 
   match @phase {
     :serving(_) => @batches()
