@@ -46,6 +46,7 @@ pub spec fn Snapshot.is_from(self, log: [Update], cart: CartId) -> Bool {
 pub spec fn Snapshot.is_latest(self, log: [Update], cart: CartId) -> Bool {
   @is_from(log, cart)
     and @contents.is_result_of(log, cart)
+    and (@version == 0 or log[@version - 1].cart == cart)
     and every at in @version..log.size { log[at].cart != cart }
 }
 

@@ -1,6 +1,6 @@
 // The primary puts updates in order, answers at once where it may, and copies its log to backups.
 // A replacement first takes the log of one backup, and then replays one frozen witness on top.
-import ./cart { Contents, Update }
+import ./cart { CartId, Contents, Update }
 import ./ledger { Ledger, Snapshot, Version, has_no_repeats, keeps_order_of, missing_from }
 import ./messages { Epoch, Message, Read, ToPrimary, ToShopper }
 
@@ -45,6 +45,8 @@ pub type Primary {
   claim if @phase is :fetching_log { @ledger.log.is_empty() }
   claim if @phase is not :serving(_) { @waiting.is_empty() }
   claim every each in @waiting { rests_on(each.reply, @ledger.log, each.version) }
+  // No reply goes on waiting for what's backed up.
+  claim every each in @waiting { each.version > @backed_up }
 
 // Whether all that a reply tells of comes before this point in the log.
 pub spec fn rests_on(reply: ToShopper, log: [Update], version: Int) -> Bool {
@@ -111,6 +113,10 @@ pub spec fn Primary.may_log(self, next: [Update], message: ToPrimary) -> Bool {
   }
 }
 
+pub spec fn Primary.has_backed_up(self, cart: CartId) -> Bool {
+  every update in @ledger.log[@backed_up..] { update.cart != cart }
+}
+
 pub spec fn Primary.owes(self, reply: ToShopper) -> Bool {
   any each in @waiting { each.reply == reply }
 }
@@ -170,6 +176,25 @@ pub fn Primary.receive(edit self, message: ToPrimary) -> List<Message> {
   claim (old self).may_show(self, message, result)
   claim if old @phase is :freezing(_) and message is :frozen(epoch, _, held) and epoch == @epoch {
     @phase is :serving(some(replay)) and replay.is_account_of(held, old @ledger.log, @ledger.log)
+  }
+
+  // A reply that's put off is never dropped.
+  claim every each in old @waiting { @waiting.has(each) or result.has(:to_shopper(each.reply)) }
+
+  // A new update gets the early answer, and a read an immediate one, just if its cart is backed up.
+  claim if old @phase is :serving(_)
+      and message is :execute(update)
+      and not (old @ledger.log).has(update) {
+    result.has(:to_shopper(:executed(update, @epoch))) == (old self).has_backed_up(update.cart)
+  }
+
+  claim if old @phase is :serving(_) and message is :show(request) {
+    reply = ToShopper.shown(request, @ledger.snapshot(request.cart))
+    if @has_backed_up(request.cart) {
+      result == [:to_shopper(reply)]
+    } else {
+      result.is_empty() and @owes(reply)
+    }
   }
 
   match @phase {
@@ -297,18 +322,19 @@ fn Primary.confirm(edit self, backup: Size, version: Version) -> List<Message> {
   if reached <= @backed_up { return [] }
 
   released = copy @ledger.log[@backed_up..reached]
-  @backed_up = reached
   releases = List.filled_by(
     @witness_count,
     witness => Message.to_witness(witness, :release(@epoch, released)),
   )
-  @take_ready_replies() + releases
+  @advance_to(reached) + releases
 }
 
-fn Primary.take_ready_replies(edit self) -> List<Message> {
+// Counts the log as backed up this far, and returns the replies that were waiting for that.
+fn Primary.advance_to(edit self, reached: Version) -> List<Message> {
+  proved require @copied.min() == reached
   claim every sent in result { @may_send(sent) }
 
-  reached = @backed_up
+  @backed_up = reached
   ready = @waiting.filter(each => each.version <= reached)
   prove every each in ready { rests_on(each.reply, @ledger.log, each.version) }
   @waiting.retain(each => each.version > reached)

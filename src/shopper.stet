@@ -107,6 +107,13 @@ pub fn Shopper.begin(edit self, wish: Wish) -> List<Message> {
   claim @open_request() == Request { id: (old self).next_id(), wish }
   claim every sent in result { @may_send(sent) }
 
+  // An update goes to the primary and to every witness at once.
+  claim if @task is :updating(attempt) {
+    result.has(:to_primary(:execute(attempt.update))) and every witness in 0..@witness_count {
+      result.has(:to_witness(witness, :store(attempt.update)))
+    }
+  }
+
   id = RequestId { shopper: @index, number: @request_count }
   @request_count += 1
   @ticks_waited = 0
@@ -166,6 +173,13 @@ pub fn Shopper.receive(edit self, message: ToShopper) -> Outcome? {
   claim if result is some(ending) { (old self).may_conclude(message, ending) }
   claim every answer: ToShopper {
     if @has_heard(answer) { answer == message or (old self).has_heard(answer) }
+  }
+
+  // The last answer that's missing is enough for an early acknowledgment.
+  claim if message is :executed(update, epoch) | :stored(update, epoch, _)
+      and (old self).open_request() == Request.of_update(update)
+      and (old self).has_every_answer(message, update, epoch) {
+    result == :acknowledged(update, :fast)
   }
 
   // A request stays open until it ends with an outcome of its own.

@@ -75,6 +75,17 @@ pub fn Witness.receive(edit self, message: ToWitness) -> List<Message> {
   claim (old self).may_become(self, message)
   claim every sent in result { @may_send(sent) }
 
+  // Unless it's frozen, it refuses an update only for another of the same cart.
+  claim if message is :store(update) and not @is_frozen {
+    result == [:to_shopper(:stored(update, @epoch, @index))]
+      or ((old @held).get(update.cart) is some(other) and other != update)
+  }
+
+  // Unless a later primary has been in touch, a release reopens it and frees those carts.
+  claim if message is :release(epoch, updates) and epoch >= old @epoch {
+    not @is_frozen and every update in updates { not @holds(update) }
+  }
+
   match message {
     :store(update) => @store(update)
     :freeze(epoch) => @freeze(epoch)
