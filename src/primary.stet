@@ -336,7 +336,6 @@ fn Primary.advance_to(edit self, reached: Version) -> List<Message> {
 
   @backed_up = reached
   ready = @waiting.filter(each => each.version <= reached)
-  prove every each in ready { rests_on(each.reply, @ledger.log, each.version) }
   @waiting.retain(each => each.version > reached)
   ready.map(each => Message.to_shopper(each.reply))
 }

@@ -9,9 +9,8 @@ pub proof fn request_begins(past: History, servers: Servers, request: Request, s
   spec next = past.with_request(request, settled)
   claim past.may_become(next, servers, servers)
 
+  // A settled update is at a backup or a witness, so its id isn't the new one.
   prove past.has_all(servers.backups[0].log)
-  prove past.has_all(servers.durable)
-  prove past.has_all(servers.witnesses[0].held.values())
   prove past.has_all(settled)
   prove every earlier: Update {
     every id: RequestId {

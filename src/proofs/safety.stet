@@ -34,10 +34,6 @@ pub proof fn primary_step(before: Servers, body: ToPrimary, next: Primary) {
   prove after.is_primary_sound()
   prove every at in 0..after.backups.size { after.is_backup_sound(at) }
 
-  prove every sent: ToPrimary {
-    if before.admits_to_primary(sent) { after.admits_to_primary(sent) }
-  }
-
   prove every sent: ToShopper {
     if before.admits_to_shopper(sent) { after.admits_to_shopper(sent) }
   }

@@ -27,6 +27,7 @@ pub proof fn independent_updates_commute(
   require are_independent(held), is_permutation(shuffled, held)
   claim quantity_after(log + shuffled, cart, item) == quantity_after(log + held, cart, item)
 
+  // At most one of them touches this cart, and the rest make no difference to it.
   prove held.count(update => update.cart == cart) <= 1 by { one_for_each_cart(held, cart) }
   prove shuffled.filter(update => update.cart == cart) == held.filter(update => update.cart == cart)
 
