@@ -12,11 +12,13 @@
 4. A witness never holds two updates whose order could matter.
 5. I never see a cart that a crash could take back: a read that touches an update which isn't backed up waits until it is.
 6. What I do after an acknowledgment comes after that update: a later read shows it, and a later update is applied on top of it.
+7. What takes effect is what I asked for: my cart and my change. If I ask for the same change twice, it takes effect twice.
 
 ## Other rules
 - An update adds some of an item, removes an item or clears the cart. Any shopper may use any cart, and has one request open at a time.
 - "Backed up" means at every backup. While one is down, conflicts and reads of fresh updates wait, and independent updates stay fast.
 - "Fast" means acknowledged without waiting for backups, even if the update first had to be resent. A shopper resends every 20 ms until it's answered.
+- A witness may release an update while its answer is still on the way. The answer counts all the same, since by then every backup has the update.
 - After a crash, updates take the slow path until the replacement reopens the witnesses, and every cart in the recovered log counts as not backed up until it's copied again.
 - A replacement whose witness stays silent for 10 ms asks the next one. It replays only the first that answers.
 - An update that was never acknowledged may be recovered too. It still takes effect once.

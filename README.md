@@ -47,19 +47,37 @@ memory exits with 102.
 
 ## What's proved
 These hold of the code that runs, for any number of nodes and crashes, however messages are lost,
-repeated or reordered. They rest on the kinds of crash that [NOTES.md](NOTES.md) describes. The main
-claims are in [cluster.stet](src/cluster.stet), and the reasons in [safety.stet](src/safety.stet).
-- An update is acknowledged early only when every witness has stored it, and otherwise only when
-  every backup has it.
+repeated or reordered. They rest on the kinds of crash that [NOTES.md](NOTES.md) describes, and say
+nothing of a step that panics. The main claims are in [cluster.stet](src/cluster.stet), and the
+reasons in [safety.stet](src/safety.stet) and [history.stet](src/history.stet).
+- An update is acknowledged early only when every witness has stored it, and still holds it unless
+  every backup has it by then. Otherwise it's acknowledged only when every backup has it.
 - From then on it's always at every witness or at every backup, and whichever primary is serving has
   applied it exactly once.
-- A witness's updates give the same carts in whatever order they're replayed.
+- Every update that's applied or acknowledged has the cart and the change that its shopper asked for,
+  and a read shows the cart that was asked for. Each request gets a new id, and is applied at most once.
+- A request comes after every update of its cart that was acknowledged or backed up before it began:
+  a read shows that update, and an update is applied on top of it.
 - A read shows only updates that every backup has and keeps. One that touches an update which isn't
-  backed up gets no immediate answer.
+  backed up waits until it is.
+- A witness never holds two updates of one cart. In whatever order it lists them, and whichever of
+  them the backup had, the replacement [ends up with the same carts](src/proofs/replay.stet).
+- A replacement's list of recovered carts has just those whose update the witness held and the
+  fetched log lacked, as they stood after the replay. One line is made for each. Putting those lines
+  in the report, under the right crash, is only tested.
+- A witness that isn't frozen stores any update whose cart is free there. If a cart is backed up, a
+  serving primary answers a read or a new update of it at once. A shopper who has every answer under
+  one primary takes the early acknowledgment. A reply that's put off is kept until it's sent, unless
+  the primary crashes. These are about single steps, and don't show that a request ends.
+- A rush exits with 0 if it passed its audit, and with 1 if it failed it.
+
+## What's checked on every run
+The [audit](src/audit.stet) compares what shoppers asked and were told with the final log. Each
+request got one answer, to what it asked. Each update is in the log once, no request missed what was
+acknowledged or seen before it began, no read was undone, and every backup has the same log.
 
 ## What's only tested
-- A request comes after every update of its cart that was acknowledged before it began, so no read
-  is stale. The [audit](src/audit.stet) also checks this at the end of every run.
 - Every request is answered in the end, no node panics, independent updates take one round trip on a
   sound network, and the fast path comes back after a crash.
-- The workload, the network's fault rates, the audit and the report.
+- The rush hands each wish and outcome on unchanged, between its own records and the cluster.
+- The workload, the network's fault rates, the audit, and the report's counts, times and wording.
