@@ -189,6 +189,9 @@ pub fn Cluster.tick(edit self, node: Node) -> List<Message> {
 pub fn Cluster.crash_primary(edit self) {
   claim @follows(old self, [])
 
+  // The crash is a real one: the replacement has none of the dead primary's log.
+  claim @primary.is_replacement_for(old @primary) and @primary.ledger.log.is_empty()
+
   @primary = @primary.replacement()
   @history = proof_only(@history.with_crash())
 

@@ -6,7 +6,7 @@ import ./rush { Rush, Settings }
 
 fn main() -> u8 {
   // A rush exits with 0 if it passed its audit, and otherwise with 1.
-  claim if rush.run returned _ {
+  claim if cli.read returned _ {
     result == if audit.check returned _ { 0 } else { 1 }
   }
 
