@@ -19,6 +19,12 @@ test "answers from different epochs don't add up" {
   _ = adding_scarf([:executed(scarf, 0), :stored(scarf, each(0, 1), 0), :stored(scarf, 1, 1)])
 }
 
+test "a late answer from before a crash doesn't wipe out a newer one" {
+  late: ToShopper = each(:executed(scarf, 0), :stored(scarf, 0, 0))
+  var shopper = adding_scarf([:executed(scarf, 1), :stored(scarf, 1, 0), late])
+  expect shopper.receive(:stored(scarf, 1, 1)) == :acknowledged(scarf, :fast)
+}
+
 test "answers about another update don't count" {
   _ = adding_scarf([
     :executed(scarf, 0),
