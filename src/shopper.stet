@@ -175,6 +175,15 @@ pub fn Shopper.receive(edit self, message: ToShopper) -> Outcome? {
     if @has_heard(answer) { answer == message or (old self).has_heard(answer) }
   }
 
+  // No answer is forgotten while its update is open.
+  claim every answer: ToShopper {
+    if answer is :executed(update, _) | :stored(update, _, _)
+        and @open_request() == Request.of_update(update)
+        and (answer == message or (old self).has_heard(answer)) {
+      @has_heard(answer)
+    }
+  }
+
   // The last answer that's missing is enough for an early acknowledgment.
   claim if message is :executed(update, epoch) | :stored(update, epoch, _)
       and (old self).open_request() == Request.of_update(update)
