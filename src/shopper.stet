@@ -33,11 +33,12 @@ pub spec fn Request.of_outcome(outcome: Outcome) -> Request {
 
 pub type Task = idle | updating(Attempt) | reading(Read)
 
-// An update, and what has been heard of it so far.
+// An update, and what has been heard of it so far. Every epoch is kept, since an answer from before
+// a crash may arrive after a newer one.
 pub data Attempt {
   update: Update,
-  executed_in: Epoch? = none,
-  stored_in: List<Epoch?>,  // One for each witness.
+  executed_in: List<Epoch> = [],
+  stored_in: List<List<Epoch>>,  // One for each witness.
   has_conflicted: Bool = false,
 }
 
@@ -120,7 +121,7 @@ pub fn Shopper.begin(edit self, wish: Wish) -> List<Message> {
   @task = match wish {
     :change(cart, change) => :updating(Attempt {
       update: Update { id, cart, change },
-      stored_in: List.filled(@witness_count, none),
+      stored_in: List.filled(@witness_count, []),
     })
     :look(cart) => :reading(Read { id, cart })
   }
@@ -139,10 +140,10 @@ pub fn Shopper.tick(edit self) -> List<Message> {
 pub spec fn Shopper.has_heard(self, answer: ToShopper) -> Bool {
   :updating(attempt) = @task else return false
   match answer {
-    :executed(update, epoch) => update == attempt.update and attempt.executed_in == epoch
+    :executed(update, epoch) => update == attempt.update and attempt.executed_in.has(epoch)
     :stored(update, epoch, witness) => update == attempt.update
       and witness < attempt.stored_in.size
-      and attempt.stored_in[witness] == epoch
+      and attempt.stored_in[witness].has(epoch)
     else => false
   }
 }
@@ -229,20 +230,22 @@ fn Shopper.requests(self) -> List<Message> {
 fn Attempt.hear(edit self, message: ToShopper) -> Outcome? {
   // An update is acknowledged early only when every witness has said that it stored it.
   claim if result is some(:acknowledged(update, :fast)) {
-    update == @update
-      and @executed_in is not none
-      and every stored in @stored_in { stored == @executed_in }
+    update == @update and any epoch in @executed_in {
+      every stored in @stored_in { stored.has(epoch) }
+    }
   }
 
   claim @update == old @update and @stored_in.size == old @stored_in.size
   claim every witness, stored in @stored_in {
-    stored == (old @stored_in)[witness]
-      or (stored is some(epoch) and message == :stored(@update, epoch, witness))
+    every epoch: Epoch {
+      stored.has(epoch)
+        == ((old @stored_in)[witness].has(epoch) or message == :stored(@update, epoch, witness))
+    }
   }
 
   match message {
-    :stored(update, epoch, witness) if update == @update => @stored_in[witness] = epoch
-    :executed(update, epoch) if update == @update => @executed_in = epoch
+    :stored(update, epoch, witness) if update == @update => @stored_in[witness].push_unique(epoch)
+    :executed(update, epoch) if update == @update => @executed_in.push_unique(epoch)
     :conflicted(update) if update == @update => @has_conflicted = true
     :backed_up(update) if update == @update =>
       return :acknowledged(update, if @has_conflicted { :conflict } else { :fallback })
@@ -255,5 +258,5 @@ fn Attempt.hear(edit self, message: ToShopper) -> Outcome? {
 // The epochs have to agree. A dead primary's answer, with witnesses that stored the update after
 // the replay, would acknowledge an update that the replacement has never seen.
 fn Attempt.is_witnessed(self) -> Bool {
-  @executed_in is some(epoch) and @stored_in.all(stored => stored == epoch)
+  @executed_in.any(epoch => @stored_in.all(stored => stored.has(epoch)))
 }
