@@ -53,3 +53,13 @@ test "one witness and one backup are enough to recover" {
     and replay.witness == 0
     and replay.restored.map(each => each.update) == [scarf]
 }
+
+test "the first update after a recovery is fast, even with a backup down" {
+  var simulation = Simulation(Cluster(3, 2, 1), Faults {}, random.new(1))
+  simulation.crash(:primary, 10ms)
+  if each(false, true) { simulation.crash(:backup(0), 1s) }
+  _ = simulation.run_until(100ms)
+
+  simulation.begin(0, :change(scarf.cart, scarf.change))
+  expect simulation.run_until(104ms) == [:acknowledged(scarf, :fast)]
+}
