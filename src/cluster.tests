@@ -137,6 +137,38 @@ fn Adversary.deliver_all(edit self, is_chosen: fn(Message) -> Bool) {
   while @in_flight.find_where(is_chosen) is some(at) { @deliver(@in_flight.remove(at)) }
 }
 
+// Fires every timer and delivers every message, for as long as a recovery and a resend can take.
+fn Adversary.relent(edit self) {
+  for _ in 0..20 {
+    @in_flight += @cluster.tick(:primary)
+    for index in 0..@cluster.witnesses.size { @in_flight += @cluster.tick(:witness(index)) }
+    for index in 0..@cluster.shoppers.size { @in_flight += @cluster.tick(:shopper(index)) }
+    @deliver_all(_ => true)
+  }
+}
+
+test "once the faults stop, every request ends and every cart is fast again" (
+  seed: Int,
+  witnesses: Few,
+  backups: Few,
+) {
+  var adversary = Adversary { cluster: Cluster(witnesses, backups, 3) }, rng = random.new(seed)
+  for _ in 0..10 {
+    // A short spell leaves no traffic behind it that could happen to repair the cluster.
+    for _ in 0..rng.below(if rng.chance(0.5) { 20 } else { 300 }) { adversary.act(edit rng) }
+    if rng.chance(0.5) { adversary.cluster.crash_primary() }
+    adversary.in_flight.retain(_ => rng.chance(0.5))
+    adversary.relent()
+    expect adversary.cluster.shoppers.all(each => each.task is :idle)
+
+    // No timer fires, so no backup hears of these updates.
+    for index in 0..3 { adversary.begin(index, :change(index, :clear)) }
+    adversary.deliver_all(_ => true)
+    expect adversary.cluster.shoppers.all(each => each.task is :idle)
+    adversary.relent()
+  }
+}
+
 fn Adversary.recover(edit self) {
   @cluster.crash_primary()
   while @cluster.primary.phase is not :serving(_) {
