@@ -19,7 +19,7 @@
 - "Backed up" means at every backup. While one is down, conflicts and reads of fresh updates wait, and independent updates stay fast.
 - "Fast" means acknowledged without waiting for backups, even if the update first had to be resent. A shopper resends every 20 ms until it's answered.
 - A witness may release an update while its answer is still on the way. The answer counts all the same, since by then every backup has the update.
-- After a crash, updates take the slow path until the replacement reopens the witnesses, and every cart in the recovered log counts as not backed up until it's copied again.
+- After a crash, updates take the slow path until the replacement reopens the witnesses, which ask it to every 2 ms. Every cart in the recovered log counts as not backed up until it's copied again.
 - A replacement whose witness stays silent for 10 ms asks the next one. It replays only the first that answers.
 - An update that was never acknowledged may be recovered too. It still takes effect once.
 - A message takes 1 to 2 ms, or up to 60 ms if it's held up. A replacement starts 20 ms after a crash, and a witness or a backup is down for 40 ms.

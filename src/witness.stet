@@ -96,11 +96,9 @@ pub fn Witness.receive(edit self, message: ToWitness) -> List<Message> {
   }
 }
 
-// Without this reminder, one lost release would keep a cart on the slow path for good.
-pub fn Witness.tick(self) -> List<Message> {
-  if @held.is_empty() { return [] }
-  [:to_primary(:still_holding(@index, @held.values()))]
-}
+// The primary answers this with a release. That makes up for any that was lost, and reopens the
+// witness after a crash, so it's sent even if nothing is held.
+pub fn Witness.tick(self) -> List<Message> { [:to_primary(:still_holding(@index, @held.values()))] }
 
 fn Witness.store(edit self, update: Update) -> List<Message> {
   claim every other: Update {

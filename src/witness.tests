@@ -20,7 +20,7 @@ test "a release frees a cart only if it names the update that is held" {
   expect witness.holds(scarf)
 
   _ = witness.receive(:release(0, [scarf]))
-  expect witness.tick() == []
+  expect witness.tick() == [:to_primary(:still_holding(2, []))]
   expect witness.receive(:store(cleared)) == [:to_shopper(:stored(cleared, 0, 2))]
 }
 
