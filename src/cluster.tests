@@ -226,3 +226,15 @@ test "a later update lands on top of a fast one, though a crash wipes both from 
   expect adversary.cluster.primary.ledger.log.map(update => update.change)
     == [:clear, :add(:scarf, 1)]
 }
+
+test "an update whose answer was lost is still fast when it's resent" {
+  var adversary = Adversary { cluster: Cluster(3, 2, 1) }
+  adversary.begin(0, :change(0, :add(:scarf, 1)))
+  adversary.deliver_all(message => message is not :to_shopper(:executed(_, _)))
+  adversary.in_flight.clear()
+
+  while adversary.in_flight.is_empty() { adversary.in_flight = adversary.cluster.tick(:shopper(0)) }
+  adversary.deliver_all(_ => true)
+  expect adversary.cluster.backups.all(each => each.log.is_empty())
+  expect adversary.acknowledged.size == 1
+}
