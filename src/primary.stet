@@ -117,6 +117,14 @@ pub spec fn Primary.has_backed_up(self, cart: CartId) -> Bool {
   every update in @ledger.log[@backed_up..] { update.cart != cart }
 }
 
+// Whether an update comes after another of its cart that isn't backed up.
+pub spec fn Primary.has_conflict(self, update: Update) -> Bool {
+  log = @ledger.log
+  any at in 0..log.size {
+    log[at] == update and any earlier in @backed_up..at { log[earlier].cart == update.cart }
+  }
+}
+
 pub spec fn Primary.owes(self, reply: ToShopper) -> Bool {
   any each in @waiting { each.reply == reply }
 }
@@ -194,6 +202,17 @@ pub fn Primary.receive(edit self, message: ToPrimary) -> List<Message> {
       result == [:to_shopper(reply)]
     } else {
       result.is_empty() and @owes(reply)
+    }
+  }
+
+  // However often an update is sent, its shopper is told at once how it stands.
+  claim if old @phase is :serving(_) and message is :execute(update) {
+    if @ledger.log[..@backed_up].has(update) {
+      result == [:to_shopper(:backed_up(update))]
+    } else if @has_conflict(update) {
+      result == [:to_shopper(:conflicted(update))]
+    } else {
+      result == [:to_shopper(:executed(update, @epoch))]
     }
   }
 
