@@ -9,20 +9,20 @@ runs them through a holiday rush with crashes, on a simulated network.
 
 prints
 
-    A rush of 152 ms with 4 shoppers, 12 carts, 3 witnesses, 3 backups (seed 1)
+    A rush of 158 ms with 4 shoppers, 12 carts, 3 witnesses, 3 backups (seed 1)
 
                                      count    median   slowest
-    Fast updates                        27    3.5 ms   21.4 ms
-    Slow, after a conflict              10   18.5 ms   46.3 ms
-    Slow, after a missing answer         3   24.5 ms   40.9 ms
-    Reads                               10    3.1 ms   22.4 ms
+    Fast updates                        28    3.5 ms   41.3 ms
+    Slow, after a conflict               7    7.1 ms   38.4 ms
+    Slow, after a missing answer         5   41.2 ms   61.7 ms
+    Reads                               10    2.9 ms   24.7 ms
 
-    The primary crashed at 94 ms, and its replacement was serving by 122 ms.
+    The primary crashed at 86 ms, and its replacement was serving by 114 ms.
     It froze witness 1, found 5 updates there, and recovered 4 carts.
-      cart 2 (remove mittens): candle x2, cocoa x2, puzzle x2
+      cart 2 (add cocoa x2): candle x2, cocoa x2, puzzle x2
       cart 4 (add cocoa x2, acknowledged early): candle x1, cocoa x2
-      cart 9 (remove puzzle, acknowledged early): scarf x2
-      cart 10 (add cocoa x3): cocoa x5
+      cart 9 (clear): empty
+      cart 10 (remove candle): cocoa x2
 
     Backup 0 was down from 12 to 52 ms.
 

@@ -11,6 +11,7 @@ pub type Ledger {
   pub readonly log: List<Update> = [],
   versions: Map<Update, Version> = Map(),
   carts: Map<CartId, Snapshot> = Map(),
+  bases: List<Version> = [],  // For each update, the version of its cart that it was applied to.
 }
   // No update is in the log twice.
   claim has_no_repeats(@log)
@@ -21,6 +22,14 @@ pub type Ledger {
   }
   // Each cart is what the log makes of it.
   claim every cart: CartId { (@carts.get(cart) else Snapshot {}).is_latest(@log, cart) }
+  claim @bases.size == @log.size
+  claim every at, base in @bases { is_base_of(base, @log, at) }
+
+spec fn is_base_of(base: Version, log: [Update], at: Int) -> Bool {
+  base <= at < log.size
+    and (base == 0 or log[base - 1].cart == log[at].cart)
+    and every between in base..at { log[between].cart != log[at].cart }
+}
 
 pub spec fn has_no_repeats(log: [Update]) -> Bool {
   every later in 0..log.size {
@@ -60,6 +69,14 @@ pub fn Ledger.version_of(self, update: Update) -> Version? {
   @versions.get(update)
 }
 
+// The version of its cart that the update with this version was applied to.
+pub fn Ledger.base_of(self, version: Version) -> Version {
+  require 1 <= version <= @log.size
+  claim is_base_of(result, @log, version - 1)
+
+  @bases[version - 1]
+}
+
 pub fn Ledger.snapshot(self, cart: CartId) -> Snapshot {
   claim result.is_latest(@log, cart)
 
@@ -71,9 +88,11 @@ pub fn Ledger.apply(edit self, update: Update) {
   claim @log == if (old @log).has(update) { old @log } else { old @log + [update] }
 
   if @version_of(update) is not none { return }
-  var contents = @snapshot(update.cart).contents
+  base = @snapshot(update.cart)
+  var contents = base.contents
   contents.apply(update.change)
   @log.push(update)
+  @bases.push(base.version)
   @versions[update] = @log.size
   @carts[update.cart] = Snapshot { contents, version: @log.size }
 }

@@ -290,23 +290,17 @@ fn Primary.batches(self) -> List<Message> {
   batches
 }
 
+// A resent update is answered like a new one, since the first answer may have been lost.
 fn Primary.execute(edit self, update: Update) -> List<Message> {
   proved require @phase is :serving(_)
 
-  // A conflict with an update that isn't backed up never gets the early answer.
-  claim if result.has(:to_shopper(:executed(update, @epoch))) {
-    every earlier in (old @ledger.log)[@backed_up..] { earlier.cart != update.cart }
-  }
-
-  if @ledger.version_of(update) is some(version) {
-    return @reply_after(version, :backed_up(update))
-  }
-
-  is_conflict = @ledger.snapshot(update.cart).version > @backed_up
   @ledger.apply(update)
+  version = @ledger.version_of(update) else panic("it has just been applied")
+  if version <= @backed_up { return [:to_shopper(:backed_up(update))] }
 
   // The primary can't tell whether every witness stored it, so the slow answer always follows.
-  @waiting.push(Waiting { version: @ledger.log.size, reply: :backed_up(update) })
+  @waiting.push(Waiting { version, reply: :backed_up(update) })
+  is_conflict = @ledger.base_of(version) > @backed_up
   [:to_shopper(if is_conflict { :conflicted(update) } else { :executed(update, @epoch) })]
 }
 
@@ -320,14 +314,9 @@ fn Primary.show(edit self, request: Read) -> List<Message> {
   }
 
   snapshot = @ledger.snapshot(request.cart)
-  @reply_after(snapshot.version, :shown(request, snapshot))
-}
-
-fn Primary.reply_after(edit self, version: Version, reply: ToShopper) -> List<Message> {
-  proved require @phase is :serving(_) and rests_on(reply, @ledger.log, version)
-
-  if version <= @backed_up { return [:to_shopper(reply)] }
-  @waiting.push(Waiting { version, reply })
+  reply = ToShopper.shown(request, snapshot)
+  if snapshot.version <= @backed_up { return [:to_shopper(reply)] }
+  @waiting.push(Waiting { version: snapshot.version, reply })
   []
 }
 

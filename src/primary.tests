@@ -37,6 +37,14 @@ test "a resent update is answered, and not applied again" {
   expect primary.ledger.log == [scarf]
 }
 
+test "a resent update conflicts only while an earlier one of its cart isn't backed up" {
+  var primary = having_executed([scarf, sled, cleared])
+  expect primary.receive(:execute(scarf)) == [:to_shopper(:executed(scarf, 0))]
+  expect primary.receive(:execute(cleared)) == [:to_shopper(:conflicted(cleared))]
+  _ = primary.back_up(1)
+  expect primary.receive(:execute(cleared)) == [:to_shopper(:executed(cleared, 0))]
+}
+
 test "each backup is sent what it hasn't confirmed" {
   var primary = having_executed([scarf, sled])
   _ = primary.back_up(1)
