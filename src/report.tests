@@ -47,3 +47,10 @@ test "each crash is reported with the carts that its own replacement recovered" 
     expect listed == recovered.get_or_insert(at + 1, [])
   }
 }
+
+test "the median of two times lies halfway between them" {
+  pair = rush.run(Settings { updates: 0, reads: 2, delays: 100 })
+  [_, _, :ended(_, first), :ended(_, second)] = pair.history else panic("the reads overlap")
+  expected = row("Reads", ["2", in_ms((first + second) / 2), in_ms(max(first, second))])
+  expect latency_row(pair, "Reads", _ => true) == expected
+}
