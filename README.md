@@ -15,7 +15,7 @@ prints
     Fast updates                        28    3.5 ms   41.3 ms
     Slow, after a conflict               7    7.1 ms   38.4 ms
     Slow, after a missing answer         5   41.2 ms   61.7 ms
-    Reads                               10    2.9 ms   24.7 ms
+    Reads                               10    2.8 ms   24.7 ms
 
     The primary crashed at 86 ms, and its replacement was serving by 114 ms.
     It froze witness 1, found 5 updates there, and recovered 4 carts.

@@ -1,4 +1,5 @@
 // Describes a finished rush.
+import sorted
 import ./cart { Change, Update }
 import ./messages { Node }
 import ./primary { Restored }
@@ -52,21 +53,24 @@ fn request_table(rush: Rush) -> Text {
 }
 
 fn latency_row(rush: Rush, title: Str, is_counted: fn(Outcome) -> Bool) -> Text {
-  var latencies = List<Duration>()
+  var seconds = List<F64>()
   for event in rush.history {
-    if event is :ended(outcome, latency) and is_counted(outcome) { latencies.push(latency) }
+    if event is :ended(outcome, latency) and is_counted(outcome) {
+      seconds.push(latency.float_seconds())
+    }
   }
 
-  latencies.sort()
-  slowest = latencies.last() else return row(title, ["0", "-", "-"])
-  row(title, ["{latencies.size}", in_ms(latencies[latencies.size / 2]), in_ms(slowest)])
+  some([median, slowest]) =
+    sorted.quantiles(seconds, [0.5, 1.0]) else return row(title, ["0", "-", "-"])
+
+  row(title, ["{seconds.size}", in_ms(median), in_ms(slowest)])
 }
 
 fn row(title: Str, cells: [Text]) -> Text {
   title.pad_end(28) + cells.map(cell => " {cell.pad_start(9)}").join("") + "\n"
 }
 
-fn in_ms(duration: Duration) -> Text { "{(duration.float_seconds() * 1000.0).to_fixed(1)} ms" }
+fn in_ms(seconds: F64) -> Text { "{(seconds * 1000.0).to_fixed(1)} ms" }
 
 fn crash_list(rush: Rush) -> Text {
   var fast = Set<Update>()

@@ -51,6 +51,7 @@ test "each crash is reported with the carts that its own replacement recovered" 
 test "the median of two times lies halfway between them" {
   pair = rush.run(Settings { updates: 0, reads: 2, delays: 100 })
   [_, _, :ended(_, first), :ended(_, second)] = pair.history else panic("the reads overlap")
-  expected = row("Reads", ["2", in_ms((first + second) / 2), in_ms(max(first, second))])
+  halfway = (first + second).float_seconds() / 2.0
+  expected = row("Reads", ["2", in_ms(halfway), in_ms(max(first, second).float_seconds())])
   expect latency_row(pair, "Reads", _ => true) == expected
 }
