@@ -32,6 +32,12 @@ pub fn Backup.receive(edit self, message: ToBackup) -> List<Message> {
   claim (old self).may_become(self, message)
   claim every sent in result { @may_answer(message, sent) }
 
+  // It answers all but a batch that's from an earlier primary or would leave a gap.
+  claim if result.is_empty() {
+    message is :append(epoch, from, _)
+      and (epoch < @epoch or from > if epoch == @epoch { @log.size } else { 0 })
+  }
+
   match message {
     :append(epoch, from, updates) => @append(epoch, from, updates)
     :fetch(epoch) => [:to_primary(:fetched(epoch, @log))]

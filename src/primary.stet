@@ -186,6 +186,11 @@ pub fn Primary.receive(edit self, message: ToPrimary) -> List<Message> {
     @phase is :serving(some(replay)) and replay.is_account_of(held, old @ledger.log, @ledger.log)
   }
 
+  // No confirmation is ignored, and what every backup has confirmed counts as backed up at once.
+  claim if message is :copied(epoch, backup, version) and (old self).is_serving_in(epoch) {
+    @copied[backup] >= version and @copied.min() == @backed_up
+  }
+
   // A reply that's put off is never dropped.
   claim every each in old @waiting { @waiting.has(each) or result.has(:to_shopper(each.reply)) }
 
@@ -230,6 +235,13 @@ pub fn Primary.receive(edit self, message: ToPrimary) -> List<Message> {
 pub fn Primary.tick(edit self) -> List<Message> {
   claim (old self).differs_only_in_ticks(self)
   claim every sent in result { @may_send(sent) and sent is not :to_shopper(_) }
+
+  // Each backup that's behind is sent all that it hasn't confirmed.
+  claim every backup, from in @copied {
+    if @phase is :serving(_) and from < @ledger.log.size {
+      result.has(:to_backup(backup, :append(@epoch, from, @ledger.log[from..])))
+    }
+  }
 
   match @phase {
     :serving(_) => @batches()

@@ -100,6 +100,18 @@ pub spec fn Shopper.may_send(self, message: Message) -> Bool {
   }
 }
 
+// A read goes to the primary, and an update to the primary and every witness at once.
+pub spec fn Shopper.asks_everyone(self, sent: [Message]) -> Bool {
+  match @task {
+    :idle => true
+    :reading(look) => sent.has(:to_primary(:show(look)))
+    :updating(attempt) => sent.has(:to_primary(:execute(attempt.update)))
+      and every witness in 0..@witness_count {
+        sent.has(:to_witness(witness, :store(attempt.update)))
+      }
+  }
+}
+
 pub fn Shopper.begin(edit self, wish: Wish) -> List<Message> {
   require @task is :idle
 
@@ -107,13 +119,7 @@ pub fn Shopper.begin(edit self, wish: Wish) -> List<Message> {
   claim @request_count == old @request_count + 1
   claim @open_request() == Request { id: (old self).next_id(), wish }
   claim every sent in result { @may_send(sent) }
-
-  // An update goes to the primary and to every witness at once.
-  claim if @task is :updating(attempt) {
-    result.has(:to_primary(:execute(attempt.update))) and every witness in 0..@witness_count {
-      result.has(:to_witness(witness, :store(attempt.update)))
-    }
-  }
+  claim @asks_everyone(result)
 
   id = RequestId { shopper: @index, number: @request_count }
   @request_count += 1
@@ -132,6 +138,10 @@ pub fn Shopper.begin(edit self, wish: Wish) -> List<Message> {
 pub fn Shopper.tick(edit self) -> List<Message> {
   claim @task == old @task
   claim every sent in result { @may_send(sent) }
+
+  // It never gives up on an open request.
+  claim @ticks_waited == old @ticks_waited + 1
+  claim if @ticks_waited % ticks_per_retry == 0 { @asks_everyone(result) }
 
   @ticks_waited += 1
   if @ticks_waited % ticks_per_retry == 0 { @requests() } else { [] }
@@ -190,6 +200,13 @@ pub fn Shopper.receive(edit self, message: ToShopper) -> Outcome? {
       and (old self).open_request() == Request.of_update(update)
       and (old self).has_every_answer(message, update, epoch) {
     result == :acknowledged(update, :fast)
+  }
+
+  // The primary's final answer always ends the request.
+  claim match message {
+    :backed_up(update) => @open_request() != Request.of_update(update)
+    :shown(look, _) => @open_request() != Request.of_read(look)
+    else => true
   }
 
   // A request stays open until it ends with an outcome of its own.
