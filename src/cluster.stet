@@ -52,6 +52,7 @@ pub type Cluster {
   claim every method {
     @witnesses.size == old @witnesses.size and @backups.size == old @backups.size
   }
+  claim @primary.witness_count == @witnesses.size
   // These are the reasons for those.
   claim @servers().is_sound()
   claim every update in @acknowledged { @servers().keeps(update) }
@@ -93,6 +94,8 @@ pub fn Cluster.new(
   backup_count: NodeCount,
   shopper_count: Size,
 ) -> Cluster {
+  claim result.witnesses.size == witness_count and result.backups.size == backup_count
+
   Cluster {
     primary: Primary(witness_count, backup_count),
     witnesses: List.filled_by(witness_count, index => Witness(index)),

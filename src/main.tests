@@ -41,6 +41,18 @@ test "the final carts are listed on request" with scenarios {
   })
 }
 
+test "the report is of the rush that was asked for" with scenarios {
+  options = "--seed 7 --shoppers 5 --carts 6 --witnesses 4 --backups 2 --updates 9 --outages 60"
+  with_tool(() => {
+    lines = run_command("{options} --reads 0").stdout.lines().map(line => "{line}")
+    expect lines[0].ends_with("with 5 shoppers, 6 carts, 4 witnesses, 2 backups (seed 7)")
+
+    outages = lines.filter(line => line.contains(" was down"))
+    expect Set.of(outages.map(line => "{line.cut_text(" was down").0}")).keys().sorted()
+      == ["Backup 0", "Backup 1", "Witness 0", "Witness 1", "Witness 2", "Witness 3"]
+  })
+}
+
 test "a rush may be empty" with scenarios {
   with_tool(() => {
     empty = run_command("--updates 0 --reads 0 --crashes 5")

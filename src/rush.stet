@@ -55,6 +55,9 @@ pub type Rush {
   reads_left: Size,
   waiting_since: Map<Size, Duration> = Map(),  // By shopper.
 }
+  // "Every witness" and "every backup" mean as many as the report says.
+  claim @simulation.cluster.witnesses.size == @settings.witnesses
+  claim @simulation.cluster.backups.size == @settings.backups
 
 // Runs until every request is answered, every crash has happened and the backups have caught up.
 pub fn run(settings: Settings) -> Rush {

@@ -49,6 +49,31 @@ test "the fast path comes back after a crash" {
     .all(event => event is :began(_, _) | :ended(:acknowledged(_, :fast), _))
 }
 
+test "each of the network's faults has its own effect" {
+  independent = Settings { ..calm, carts: 1_000_000_000 }
+  repeated = run(Settings { ..independent, repeats: 100 }).latencies(:fast)
+  expect repeated.size == 300 and repeated.all(latency => latency <= 4ms)
+  expect repeated != run(independent).latencies(:fast)
+
+  // A loss costs a resend, which takes 18 ms, while a delay can be of any length.
+  lossy = run(Settings { ..independent, loss: 10 }).latencies(:fast)
+  expect lossy.size < 300 and not lossy.any(latency => 4ms < latency < 18ms)
+  delayed = run(Settings { ..independent, delays: 20 }).latencies(:fast)
+  expect delayed.any(latency => 4ms < latency < 18ms)
+}
+
+test "a witness or a backup is down just when the rush says so" (seed: Int) {
+  var rush = Rush(Settings { ..calm, seed, updates: 50, witnesses: 2, backups: 1, outages: 5 })
+  for _ in 0..100 {
+    rush.step()
+    now = rush.simulation.now()
+    for node in [Node.witness(0), :witness(1), :backup(0)] {
+      is_listed = rush.outages.any(each => each.node == node and each.from <= now < each.until)
+      expect rush.simulation.is_up(node) != is_listed
+    }
+  }
+}
+
 test "the seed decides the rush" {
   expect run(calm).history == run(calm).history
   expect run(calm).history != run(Settings { ..calm, seed: 2 }).history

@@ -13,6 +13,10 @@ pub type Simulation {
   claim every message: Message {
     if @network.carries(message) { @cluster.admits(message) }
   }
+  claim every method {
+    @cluster.witnesses.size == old @cluster.witnesses.size
+      and @cluster.backups.size == old @cluster.backups.size
+  }
 
 pub fn Simulation.new(take cluster: Cluster, faults: Faults, rng: random.Rng) -> Simulation {
   Simulation { cluster, network: Network(faults, rng) }
