@@ -34,8 +34,9 @@ just after the replay.
 `--seed` picks another rush, and `--list-carts` adds the final carts. `--loss`, `--repeats` and
 `--delays` set the network's faults, which are 1% each by default. `--help` lists the rest. The exit
 code is 1 if the audit fails, and 2 for a bad option. A million updates take about 5 seconds and
-650 MB. The log is never compacted, and each recovery copies all of it. A rush that's too large for
-memory exits with 102.
+650 MB. The log is never compacted, and each recovery copies all of it several times for each
+backup. Nothing limits memory: a rush that outgrows it exits with 102 if an allocation is refused,
+but the system may kill it first.
 
 ## How it works
 - A [shopper](src/shopper.stet) sends each update to the primary and every witness. It's acknowledged
@@ -65,10 +66,15 @@ reasons in [safety.stet](src/safety.stet) and [history.stet](src/history.stet).
 - A replacement's list of recovered carts has just those whose update the witness held and the
   fetched log lacked, as they stood after the replay. One line is made for each. Putting those lines
   in the report, under the right crash, is only tested.
-- A witness that isn't frozen stores any update whose cart is free there. If a cart is backed up, a
-  serving primary answers a read or a new update of it at once. A shopper who has every answer under
-  one primary takes the early acknowledgment. A reply that's put off is kept until it's sent, unless
-  the primary crashes. These are about single steps, and don't show that a request ends.
+- A witness that isn't frozen stores any update whose cart is free there. A serving primary answers
+  a read of a backed-up cart at once. It answers an update each time that it's sent, and calls it a
+  conflict only if an earlier update of its cart isn't backed up. A shopper who has had every answer
+  under one primary takes the early acknowledgment, whatever else arrived in between.
+- A shopper resends its request until it ends, and the primary's final answer ends it. A serving
+  primary keeps sending each backup what it hasn't confirmed, and counts an update as backed up as
+  soon as they all have. A reply that was put off for it is then sent, unless the primary crashes.
+  This point and the last are about single steps, and don't show that a request ends.
+- A rush has as many witnesses and backups as its settings say.
 - A rush exits with 0 if it passed its audit, and with 1 if it failed it.
 
 ## What's checked on every run
@@ -78,6 +84,7 @@ acknowledged or seen before it began, no read was undone, and every backup has t
 
 ## What's only tested
 - Every request is answered in the end, no node panics, independent updates take one round trip on a
-  sound network, and the fast path comes back after a crash.
+  sound network, and once faults stop, a recovery finishes and every cart is fast again.
 - The rush hands each wish and outcome on unchanged, between its own records and the cluster.
-- The workload, the network's fault rates, the audit, and the report's counts, times and wording.
+- The workload, the outages, the network's fault rates, the audit, and the report's counts, times
+  and wording.

@@ -29,7 +29,7 @@ pub data Settings {
   loss: Percent = 1,         // percentage of messages that are lost
   repeats: Percent = 1,      // percentage that arrive twice
   delays: Percent = 1,       // percentage that are held up
-  list_carts: Bool = false,  // also list every cart at the end
+  list_carts: Bool = false,  // also list every updated cart at the end
 } where loss < 100, "with --loss 100 no message arrives, so the rush would never end"
 
 pub Settings is cli.Cli
