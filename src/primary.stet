@@ -353,6 +353,7 @@ fn Primary.confirm(edit self, backup: Size, version: Version) -> List<Message> {
 fn Primary.advance_to(edit self, reached: Version) -> List<Message> {
   proved require @copied.min() == reached
   claim every sent in result { @may_send(sent) }
+  claim every each in old @waiting { @waiting.has(each) or result.has(:to_shopper(each.reply)) }
 
   @backed_up = reached
   ready = @waiting.filter(each => each.version <= reached)
