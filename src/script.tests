@@ -1,0 +1,74 @@
+fn lines_of(source: [u8]) -> List<Line> { parse(source, 3, 2).lines }
+
+test "each kind of request is read, and a name stands for one shopper" {
+  source = "Ann add 7 cocoa 255\nB2 remove 0 sled\nANN clear 999999999999\nAnn read 7"
+  errands =
+    lines_of(source).filter_map(line => if line is :errand(errand) { some(errand) } else { none })
+  expect errands.map(errand => errand.shopper) == [0, 1, 2, 0]
+  expect errands.map(errand => errand.wish) == [
+    :change(7, :add(:cocoa, 255)),
+    :change(0, :remove(:sled)),
+    :change(999_999_999_999, :clear),
+    :look(7),
+  ]
+}
+
+test "each kind of incident is read" {
+  expect lines_of("down witness 2\nup backup 1\ncut A primary\njoin B witness 0\ncrash\n") == [
+    :incident(1, :down(:witness(2))),
+    :incident(2, :up(:backup(1))),
+    :incident(3, :cut(Link { shopper: 0, server: :primary })),
+    :incident(4, :join(Link { shopper: 1, server: :witness(0) })),
+    :incident(5, :crash),
+  ]
+}
+
+test "comments and blank lines are counted, and words are kept as written" {
+  expect lines_of("\u{feff}# crash\r\n \t\r\n\n\tAnn  read\t007# crash\r\n")
+    == [:errand(Errand { line: 4, shopper: 0, wish: :look(7), words: "Ann read 007" })]
+  expect lines_of("") == []
+}
+
+test "only a comment may have bytes that aren't UTF-8" {
+  latin: [u8; 1] = [0xe9]
+  expect lines_of(concat(["crash # caf", latin])) == [:incident(1, :crash)]
+  expect lines_of(concat(["Ren", latin, " read 1"])) fails BadLine { line: 1, problem: :bad_name }
+}
+
+test "the first bad line is refused, with what's wrong" {
+  (bad, expected) = each(
+    ("Ann", Problem.bad_form),
+    ("Ann buy 1", Problem.bad_form),
+    ("Ann add 1 sled", Problem.bad_form),
+    ("Ann remove 1 sled 1", Problem.bad_form),
+    ("Ann read\u{c}1", Problem.bad_form),
+    ("crash now", Problem.bad_form),
+    ("cut", Problem.bad_form),
+    ("ann read 1", Problem.bad_name),
+    ("An_n read 1", Problem.bad_name),
+    ("Zoë read 1", Problem.bad_name),
+    ("join 1 primary", Problem.bad_name),
+    ("Ann read 1000000000000", Problem.bad_cart),
+    ("Ann read 18446744073709551617", Problem.bad_cart),
+    ("Ann clear +1", Problem.bad_cart),
+    ("Ann clear -0", Problem.bad_cart),
+    ("Ann remove 1 Sled", Problem.bad_item),
+    ("Ann add 1 sled 0", Problem.bad_count),
+    ("Ann add 1 sled 256", Problem.bad_count),
+    ("down primary", Problem.bad_node),
+    ("up witness", Problem.bad_node),
+    ("up backup 0 1", Problem.bad_node),
+    ("cut Ann backup 0", Problem.bad_server),
+    ("join Ann primary 0", Problem.bad_server),
+    ("down witness 3", Problem.no_such_witness),
+    ("cut Ann witness 3", Problem.no_such_witness),
+    ("up backup 2", Problem.no_such_backup),
+    ("up backup -1", Problem.no_such_backup),
+  )
+  expect refusal("crash\n\n{bad}\nnonsense") == BadLine { line: 3, problem: expected }
+}
+
+fn refusal(source: Str) -> BadLine? {
+  _ = lines_of(source) catch bad { return bad }
+  none
+}
