@@ -128,6 +128,13 @@ pub fn Cluster.begin(edit self, shopper: Size, wish: Wish) -> List<Message> {
   sent
 }
 
+// Sends a shopper's open request again, without waiting for its timer.
+pub fn Cluster.resend(self, shopper: Size) -> List<Message> {
+  claim every message in result { @admits(message) }
+
+  @shoppers[shopper].requests()
+}
+
 pub fn Cluster.deliver(edit self, message: Message) -> Reaction {
   proved require @admits(message)
   claim @follows(old self, result.sent)

@@ -365,6 +365,6 @@ fn Primary.release_again(self, witness: Size, held: [Update]) -> List<Message> {
   [:to_witness(witness, :release(@epoch, held.filter(update => @is_backed_up(update))))]
 }
 
-fn Primary.is_backed_up(self, update: Update) -> Bool {
+pub fn Primary.is_backed_up(self, update: Update) -> Bool {
   @ledger.version_of(update) is some(version) and version <= @backed_up
 }

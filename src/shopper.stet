@@ -229,7 +229,7 @@ pub fn Shopper.receive(edit self, message: ToShopper) -> Outcome? {
   outcome
 }
 
-fn Shopper.requests(self) -> List<Message> {
+pub fn Shopper.requests(self) -> List<Message> {
   match @task {
     :idle => []
     :reading(request) => [:to_primary(:show(request))]

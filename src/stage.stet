@@ -1,0 +1,119 @@
+// Runs a cluster with no clock. Messages arrive in the order that they were sent, unless their node
+// is down or their link is cut, and a server's timer fires only when there's work for it.
+import ./cluster { Cluster }
+import ./messages { Message, Node }
+import ./rush { Event }
+import ./script { Incident, Link }
+import ./shopper { Outcome, Wish }
+
+pub type Stage {
+  pub readonly cluster: Cluster,
+  pub readonly history: List<Event> = [],
+  in_flight: Deque<Message> = Deque(),
+  down: Set<Node> = Set(),
+  cuts: Set<Link> = Set(),
+  // Whether a witness may be frozen, or hold what's backed up. Asking for a release after every
+  // sending would do no harm, but takes time in proportion to all that the witnesses hold.
+  is_release_due: Bool = false,
+}
+  claim every message in @in_flight { @cluster.admits(message) }
+
+pub fn Stage.new(take cluster: Cluster) -> Stage { Stage { cluster } }
+
+pub fn Stage.apply(edit self, incident: Incident) {
+  match incident {
+    :down(node) => @down.add(node)
+    :up(node) => {
+      @down.swap_remove(node)
+      @is_release_due = true
+    }
+    :cut(link) => @cuts.add(link)
+    :join(link) => @cuts.swap_remove(link)
+    :crash => {
+      @cluster.crash_primary()
+      @is_release_due = true
+    }
+  }
+}
+
+// Brings every node up, and joins every cut.
+pub fn Stage.heal(edit self) {
+  @down.clear()
+  @cuts.clear()
+  @is_release_due = true
+}
+
+// Begins a request for this wish, or resends it if the shopper has it open. An update goes to the
+// witnesses before the primary, so their answers come back first.
+pub fn Stage.send(edit self, shopper: Size, wish: Wish) {
+  if @cluster.shoppers[shopper].task is :idle {
+    @history.push(:began(shopper, wish))
+    @post(:shopper(shopper), @cluster.begin(shopper, wish))
+    return
+  }
+
+  // The witnesses will store an update again, though they have had its release.
+  if @cluster.shoppers[shopper].task is :updating(attempt)
+      and @cluster.primary.is_backed_up(attempt.update) {
+    @is_release_due = true
+  }
+
+  @post(:shopper(shopper), @cluster.resend(shopper))
+}
+
+// Runs until a request ends, or else until the servers have finished all they can. Timers wait
+// until nothing is in flight, so a shopper hears every answer to a sending before any copying.
+pub fn Stage.next_outcome(edit self) -> Outcome? {
+  loop {
+    if @in_flight.pop_front() is some(message) {
+      reaction = @cluster.deliver(message)
+      @post(message.recipient(), reaction.sent)
+      if reaction.outcome is some(outcome) {
+        @history.push(:ended(outcome, 0s))
+        return outcome
+      }
+    } else if @can_primary_advance() {
+      @tick(:primary)
+    } else if @is_release_due {
+      @is_release_due = false
+      for index in 0..@cluster.witnesses.size { @tick(:witness(index)) }
+    } else {
+      return none
+    }
+  }
+}
+
+fn Stage.can_primary_advance(self) -> Bool {
+  primary = @cluster.primary
+  match primary.phase {
+    :fetching_log => @cluster.backups.any(backup => @is_up(:backup(backup.index)))
+    // Ticks take a replacement round the witnesses, so one while all are down would move its start.
+    :freezing(_) => @cluster.witnesses.any(witness => @is_up(:witness(witness.index)))
+    :serving(_) => @cluster.backups.any(
+      backup => @is_up(:backup(backup.index))
+        and primary.copied[backup.index] < primary.ledger.log.size
+    )
+  }
+}
+
+fn Stage.tick(edit self, node: Node) {
+  if @is_up(node) { @post(node, @cluster.tick(node)) }
+}
+
+fn Stage.post(edit self, sender: Node, take messages: List<Message>) {
+  proved require every message in messages { @cluster.admits(message) }
+
+  for message in take messages {
+    if @reaches(sender, message.recipient()) { @in_flight.push_back(message) }
+  }
+}
+
+fn Stage.reaches(self, sender: Node, recipient: Node) -> Bool {
+  @is_up(recipient) and match (sender, recipient) {
+    (:shopper(shopper), server) | (server, :shopper(shopper)) =>
+      not @cuts.has(Link { shopper, server })
+    else => true
+  }
+}
+
+fn Stage.is_up(self, node: Node) -> Bool { not @down.has(node) }
