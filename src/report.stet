@@ -1,14 +1,34 @@
-// Describes a finished rush.
+// Describes a finished rush or rehearsal.
 import sorted
 import ./cart { Change, Update }
 import ./messages { Node }
-import ./primary { Restored }
+import ./primary { Replay, Restored }
+import ./rehearsal { Scene }
 import ./rush { Crash, Rush }
 import ./shopper { Outcome, Route }
 
 pub fn summary(rush: Rush) -> Text {
   sections = [heading(rush), request_table(rush), crash_list(rush), outage_list(rush)]
   sections.filter(section => not section.is_empty()).join("\n")
+}
+
+pub fn story(scenes: [Scene]) -> Text {
+  var text = "", fast = Set<Update>()  // The updates that have been acknowledged early so far.
+  for scene in scenes {
+    line = if scene.line is some(number) { "{number}" } else { "end" }
+    if scene.recovery is some(replay) {
+      text += "{line}: The replacement {describe_replay(replay, fast)}"
+    }
+
+    for answer in scene.answers {
+      text += "{line}: {answer.errand.words}: {describe_outcome(answer.outcome)}\n"
+      if answer.outcome is :acknowledged(update, :fast) { fast.add(update) }
+    }
+
+    if scene.waiting is some(errand) { text += "{line}: {errand.words}: waits\n" }
+  }
+
+  text
 }
 
 // Lists every cart that was updated.
@@ -84,12 +104,13 @@ fn crash_list(rush: Rush) -> Text {
 fn describe_crash(crash: Crash, fast: Set<Update>) -> Text {
   var text = "The primary crashed at {crash.at.ms()} ms, and its replacement "
   recovery = crash.recovery else return text + "crashed while recovering.\n"
-  replay = recovery.replay
-  text += "was serving by {recovery.at.ms()} ms.\n"
+  text + "was serving by {recovery.at.ms()} ms.\nIt {describe_replay(recovery.replay, fast)}"
+}
 
+fn describe_replay(replay: Replay, fast: Set<Update>) -> Text {
   held = replay.held_count.with_noun("update", "updates")
   carts = replay.restored.size.with_noun("cart", "carts")
-  text += "It froze witness {replay.witness}, found {held} there, and recovered {carts}.\n"
+  text = "froze witness {replay.witness}, found {held} there, and recovered {carts}.\n"
   text + cart_lines(replay.restored, fast).join("")
 }
 
@@ -112,6 +133,15 @@ fn describe_change(change: Change) -> Text {
     :add(item, count) => "add {item.name} x{count}"
     :remove(item) => "remove {item.name}"
     :clear => "clear"
+  }
+}
+
+fn describe_outcome(outcome: Outcome) -> Text {
+  match outcome {
+    :acknowledged(_, :fast) => "fast"
+    :acknowledged(_, :conflict) => "slow, after a conflict"
+    :acknowledged(_, :fallback) => "slow, after a missing answer"
+    :seen(_, snapshot) => "{snapshot.contents}"
   }
 }
 

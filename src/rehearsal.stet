@@ -1,0 +1,89 @@
+// Plays a script on a stage, and keeps the story of what each line led to.
+import ./backlog { Answer, Backlog }
+import ./cluster { Cluster }
+import ./messages { Epoch }
+import ./primary { Replay }
+import ./script { Errand, Line, LineNumber, Script }
+import ./stage { Stage }
+
+pub data Scene {
+  line: LineNumber?,  // This is none for the end.
+  recovery: Replay?,
+  answers: List<Answer>,    // In line order.
+  waiting: Errand? = none,  // The line's own request, if it's unanswered.
+}
+
+pub type Rehearsal {
+  pub readonly stage: Stage,
+  pub readonly backlog: Backlog,
+  pub readonly story: List<Scene> = [],
+  told_epoch: Epoch = 0,  // The latest primary whose recovery is in the story.
+}
+
+pub fn run(script: Script) -> Rehearsal {
+  var rehearsal = Rehearsal {
+    stage: Stage(Cluster(script.witness_count, script.backup_count, script.shoppers.size)),
+    backlog: Backlog(script.shoppers.size),
+  }
+
+  for line in script.lines { rehearsal.play(line) }
+  rehearsal.play_end()
+  rehearsal
+}
+
+fn Rehearsal.play(edit self, line: Line) {
+  match line {
+    :errand(errand) => {
+      @backlog.add(errand)
+      var scene = @play_out(errand.line)
+      if @backlog.is_waiting(errand.shopper) { scene.waiting = errand }
+      @story.push(scene)
+    }
+    :incident(number, incident) => {
+      @stage.apply(incident)
+      scene = @play_out(number)
+      @story.push(scene)
+    }
+  }
+}
+
+fn Rehearsal.play_end(edit self) {
+  @stage.heal()
+  scene = @play_out(none)
+  @story.push(scene)
+}
+
+// Does all that follows a line.
+fn Rehearsal.play_out(edit self, line: LineNumber?) -> Scene {
+  earlier = @backlog.answers.size
+  @settle()
+  while @play_round() {}
+
+  answers = @backlog.answers[earlier..].sorted_by(answer => answer.errand.line)
+  Scene { line, recovery: @new_recovery(), answers }
+}
+
+// Returns whether any request ended.
+fn Rehearsal.play_round(edit self) -> Bool {
+  earlier = @backlog.answers.size
+  var line: LineNumber = 0
+  while @backlog.next_after(line) is some(errand) {
+    line = errand.line
+    @stage.send(errand.shopper, errand.wish)
+    @settle()
+  }
+
+  @backlog.answers.size > earlier
+}
+
+fn Rehearsal.settle(edit self) {
+  while @stage.next_outcome() is some(outcome) { @backlog.answer(outcome) }
+}
+
+fn Rehearsal.new_recovery(edit self) -> Replay? {
+  primary = @stage.cluster.primary
+  :serving(replay) = primary.phase else return none
+  if primary.epoch == @told_epoch { return none }
+  @told_epoch = primary.epoch
+  replay
+}

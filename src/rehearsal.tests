@@ -1,0 +1,55 @@
+import ./report
+
+fn story_of(lines: [Str]) -> List<Text> {
+  rehearsed = run(script.parse(lines.join("\n"), 3, 2))
+  report.story(rehearsed.story).lines().map(line => "{line}")
+}
+
+test "answers are told in line order, though a later one came first" {
+  // The backup's return answers Bob, and only then does a round send Ann's second read.
+  story = story_of([
+    "down backup 0", "Cy clear 1", "Ann read 1", "Ann read 2", "Bob read 1", "up backup 0",
+  ])
+  expect story[4..] == ["6: Ann read 1: empty", "6: Ann read 2: empty", "6: Bob read 1: empty"]
+}
+
+test "a request that's freed in a round is sent in that round, ahead of later lines" {
+  story = story_of([
+    "cut Ann primary",
+    "cut Bob primary",
+    "Ann read 1",
+    "Ann add 1 sled 1",
+    "Bob read 1",
+  ])
+  expect story[3..]
+    == ["end: Ann read 1: empty", "end: Ann add 1 sled 1: fast", "end: Bob read 1: sled x1"]
+}
+
+test "a read whose answer was cut off shows the cart as it stands when it's resent" {
+  story = story_of([
+    "down backup 0",
+    "Ann add 1 sled 1",
+    "Bob read 1",
+    "cut Bob primary",
+    "up backup 0",
+    "Ann add 1 sled 1",
+  ])
+  expect story.last() == "end: Bob read 1: sled x2"
+}
+
+test "an update may be acknowledged early while there's no primary, and is recovered" {
+  story = story_of([
+    "down backup 0",
+    "down backup 1",
+    "down witness 1",
+    "Ann add 1 sled 1",
+    "crash",
+    "up witness 1",
+  ])
+  expect story == [
+    "4: Ann add 1 sled 1: waits",
+    "6: Ann add 1 sled 1: fast",
+    "end: The replacement froze witness 1, found 1 update there, and recovered 1 cart.",
+    "  cart 1 (add sled x1, acknowledged early): sled x1",
+  ]
+}
