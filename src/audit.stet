@@ -1,7 +1,10 @@
 // Checks what shoppers were told against the final log. It uses none of the nodes' rules.
 import ./cart { CartId, Contents, Update }
+import ./cluster { Cluster }
 import ./ledger { Snapshot, Version }
+import ./rehearsal { Rehearsal, Scene }
 import ./rush { Event, Rush }
+import ./script { Errand, Line, Script }
 import ./shopper { Wish }
 
 pub table Violation | message: LogLine {
@@ -13,16 +16,42 @@ pub table Violation | message: LogLine {
   misread           | "a read showed a cart that didn't survive"
   unasked           | "a shopper got an answer to something that it hadn't asked for"
   unanswered        | "a request was never answered"
+  mistold           | "the story doesn't answer each request once, in the order written"
 }
 
 // `floor` is the oldest version of the cart that the request may end with.
 data OpenRequest { wish: Wish, floor: Version }
 
-pub fn check(rush: Rush) {
-  cluster = rush.simulation.cluster
+pub fn check(rush: Rush) { check_run(rush.simulation.cluster, rush.history) }
+
+pub fn check_rehearsal(script: Script, rehearsal: Rehearsal) {
+  check_run(rehearsal.stage.cluster, rehearsal.stage.history)
+  check_story(script.lines, rehearsal.story)
+}
+
+fn check_run(cluster: Cluster, history: [Event]) {
   log = cluster.primary.ledger.log
   if cluster.backups.any(backup => backup.log != log) { fail Violation.diverged }
-  check_history(rush.history, log)
+  check_history(history, log)
+}
+
+fn check_story(lines: [Line], story: [Scene]) {
+  var answered = List<Errand>()
+  for answer in story.flat_map(scene => scene.answers) {
+    errand = answer.errand
+    if answer.outcome.request().shopper != errand.shopper or answer.outcome.wish() != errand.wish {
+      fail Violation.unasked
+    }
+
+    answered.push(errand)
+  }
+
+  written = lines.filter_map(line => line.as_errand())
+  if by_shopper(answered) != by_shopper(written) { fail Violation.mistold }
+}
+
+fn by_shopper(errands: [Errand]) -> Map<Size, List<Errand>> {
+  errands.group_by(errand => errand.shopper)
 }
 
 fn check_history(history: [Event], log: [Update]) {

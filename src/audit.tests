@@ -117,3 +117,28 @@ test "every rush ends, and passes the audit" (
 test "a busy rush passes the audit" (seed: Int) {
   check(rush.run(Settings { seed, updates: 400, reads: 100, carts: 30, crashes: 6, outages: 6 }))
 }
+
+fn parsed(source: Str) -> Script { script.parse(source, 1, 1) }
+
+test "it notices a story that drops, repeats or swaps a shopper's answers" {
+  written = parsed("Ann read 1\nAnn read 1\nBob read 1")
+  [first, second, other] = rehearsal.run(written).story[..3] else panic("each line has a scene")
+  check_story(written.lines, [first, other, second])
+  expect check_story(written.lines, [first, other]) fails :mistold
+  expect check_story(written.lines, [first, second, other, other]) fails :mistold
+  expect check_story(written.lines, [second, first, other]) fails :mistold
+}
+
+test "it notices a story that gives a request another's answer" {
+  written = parsed("Ann read 1\nAnn read 2\nBob read 1")
+  var story = rehearsal.run(written).story
+  story[0].answers[0].outcome = story[each(1, 2)].answers[0].outcome
+  expect check_story(written.lines, story) fails :unasked
+}
+
+test "a rehearsal passes only against its own script" {
+  written = parsed("Ann clear 1")
+  finished = rehearsal.run(written)
+  check_rehearsal(written, finished)
+  expect check_rehearsal(parsed("Ann clear 1\nAnn read 1"), finished) fails :mistold
+}

@@ -16,6 +16,10 @@ pub data Link { shopper: Size, server: Node }
 pub type Incident = down(Node) | up(Node) | cut(Link) | join(Link) | crash
 pub type Line = errand(Errand) | incident(LineNumber, Incident)
 
+pub fn Line.as_errand(self) -> Errand? {
+  if self is :errand(errand) { errand } else { none }
+}
+
 pub type Script {
   pub readonly witness_count: NodeCount,
   pub readonly backup_count: NodeCount,

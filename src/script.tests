@@ -2,8 +2,7 @@ fn lines_of(source: [u8]) -> List<Line> { parse(source, 3, 2).lines }
 
 test "each kind of request is read, and a name stands for one shopper" {
   source = "Ann add 7 cocoa 255\nB2 remove 0 sled\nANN clear 999999999999\nAnn read 7"
-  errands =
-    lines_of(source).filter_map(line => if line is :errand(errand) { some(errand) } else { none })
+  errands = lines_of(source).filter_map(line => line.as_errand())
   expect errands.map(errand => errand.shopper) == [0, 1, 2, 0]
   expect errands.map(errand => errand.wish) == [
     :change(7, :add(:cocoa, 255)),
