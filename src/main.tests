@@ -1,4 +1,4 @@
-import server/scenarios { CommandResult, run_command }
+import server/scenarios { CommandResult, run_command, write_file }
 
 const small = "--updates 40 --reads 10 --shoppers 4 --carts 12 --crashes 1 --outages 1"
 const verdict = "Audit passed: every update was kept exactly once, and no read was stale or undone."
@@ -92,5 +92,271 @@ test "a failed audit exits with 1, and says why" with scenarios {
     expect failed.exit_code == 1
     expect failed.stderr == "rush: the audit failed: a backup's log differs from the primary's\n"
     expect failed.stdout.starts_with("A rush of") and not failed.stdout.contains("Audit passed")
+  })
+}
+
+fn rehearse(source: Str, options: Str = "") -> CommandResult {
+  write_file("sale.txt", source)
+  run_command("--script sale.txt {options}")
+}
+
+test "while a backup is down, a script's shared cart waits and the others don't" with scenarios {
+  source = """
+    # A shared cart, while a backup is down
+    Ann add 7 cocoa 2
+    Ann  add\t7 cocoa 2   # the same again
+
+    down backup 2
+    Ann add 7 scarf 1
+    Cy read 7
+    Bob remove 7 cocoa
+    Bob add 12 sled 255
+    Di read 12
+    up backup 2
+    Cy read 7
+
+    """
+  expected = """
+    2: Ann add 7 cocoa 2: fast
+    3: Ann add 7 cocoa 2: fast
+    6: Ann add 7 scarf 1: fast
+    7: Cy read 7: waits
+    8: Bob remove 7 cocoa: waits
+    9: Bob add 12 sled 255: waits
+    10: Di read 12: empty
+    11: Cy read 7: cocoa x4, scarf x1
+    11: Bob remove 7 cocoa: slow, after a conflict
+    11: Bob add 12 sled 255: fast
+    12: Cy read 7: scarf x1
+
+    Final carts
+      cart 7: scarf x1
+      cart 12: sled x255
+
+    {verdict}
+
+    """
+  with_tool(() => {
+    expect rehearse(source, "--list-carts --seed 9 --loss 50") == CommandResult { stdout: expected }
+  })
+}
+
+test "a script's recovery waits for a backup, and then lists its carts" with scenarios {
+  source = """
+    down backup 0
+    Ann add 10 puzzle 1
+    Bob add 2 candle 3
+    Cy clear 10
+    crash
+    Di read 2
+    up backup 0
+    Di read 10
+
+    """
+  expected = """
+    2: Ann add 10 puzzle 1: fast
+    3: Bob add 2 candle 3: fast
+    4: Cy clear 10: waits
+    6: Di read 2: waits
+    7: The replacement froze witness 1, found 2 updates there, and recovered 2 carts.
+      cart 2 (add candle x3, acknowledged early): candle x3
+      cart 10 (add puzzle x1, acknowledged early): puzzle x1
+    7: Cy clear 10: fast
+    7: Di read 2: candle x3
+    8: Di read 10: empty
+
+    Final carts
+      cart 2: candle x3
+      cart 10: empty
+
+    {verdict}
+
+    """
+  with_tool(() => {
+    expect rehearse(source, "--backups 1 --list-carts") == CommandResult { stdout: expected }
+  })
+}
+
+test "an update that a cut kept from the primary is recovered, and takes effect once"
+    with scenarios {
+  source = """
+    cut Ann primary
+    Ann add 1 mittens 2
+    Bob add 1 cocoa 1
+    Bob read 1
+    crash
+    Bob read 1
+    Bob remove 1 mittens
+    join Ann primary
+    Ann read 1
+
+    """
+  expected = """
+    2: Ann add 1 mittens 2: waits
+    3: Bob add 1 cocoa 1: slow, after a conflict
+    4: Bob read 1: cocoa x1
+    5: The replacement froze witness 1, found 1 update there, and recovered 1 cart.
+      cart 1 (add mittens x2): cocoa x1, mittens x2
+    6: Bob read 1: cocoa x1, mittens x2
+    7: Bob remove 1 mittens: fast
+    8: Ann add 1 mittens 2: slow, after a missing answer
+    9: Ann read 1: cocoa x1
+
+    Final carts
+      cart 1: cocoa x1
+
+    {verdict}
+
+    """
+  with_tool(() => {
+    expect rehearse(source, "--list-carts") == CommandResult { stdout: expected }
+  })
+}
+
+test "a missing witness slows an update, and the end answers all that waits" with scenarios {
+  source = """
+    down witness 1
+    Ann add 1 sled 1
+    down backup 0
+    down backup 0
+    Ann add 2 sled 1
+    up witness 1
+    cut Bob witness 2
+    Bob add 3 scarf 2
+    Bob read 2
+
+    """
+  expected = """
+    2: Ann add 1 sled 1: slow, after a missing answer
+    5: Ann add 2 sled 1: waits
+    6: Ann add 2 sled 1: fast
+    8: Bob add 3 scarf 2: waits
+    9: Bob read 2: waits
+    end: Bob add 3 scarf 2: slow, after a missing answer
+    end: Bob read 2: sled x1
+
+    {verdict}
+
+    """
+  with_tool(() => {
+    expect rehearse(source) == CommandResult { stdout: expected }
+  })
+}
+
+test "a script's crash may interrupt a recovery, and a witness that's down is passed over"
+    with scenarios {
+  source = """
+    down backup 0
+    Ann add 4 cocoa 1
+    down backup 1
+    Bob add 5 scarf 1
+    crash
+    Cy add 6 sled 1
+    crash
+    down witness 2
+    up backup 1
+    up witness 2
+    Ann read 4
+    down backup 1
+    crash
+
+    """
+  expected = """
+    2: Ann add 4 cocoa 1: fast
+    4: Bob add 5 scarf 1: fast
+    6: Cy add 6 sled 1: waits
+    9: The replacement froze witness 0, found 3 updates there, and recovered 2 carts.
+      cart 5 (add scarf x1, acknowledged early): scarf x1
+      cart 6 (add sled x1): sled x1
+    10: Cy add 6 sled 1: fast
+    11: Ann read 4: waits
+    end: The replacement froze witness 0, found 3 updates there, and recovered 3 carts.
+      cart 4 (add cocoa x1, acknowledged early): cocoa x1
+      cart 5 (add scarf x1, acknowledged early): scarf x1
+      cart 6 (add sled x1, acknowledged early): sled x1
+    end: Ann read 4: cocoa x1
+
+    Final carts
+      cart 4: cocoa x1
+      cart 5: scarf x1
+      cart 6: sled x1
+
+    {verdict}
+
+    """
+  with_tool(() => {
+    expect rehearse(source, "--backups 2 --list-carts") == CommandResult { stdout: expected }
+  })
+}
+
+test "a script's recovery waits for a witness until the end" with scenarios {
+  source = """
+    Ann add 999999999999 candle 1
+    down witness 0
+    down witness 1
+    crash
+    Ann clear 999999999999
+    Ann read 999999999999
+    Bob add 999999999999 cocoa 1
+    """
+  expected = """
+    1: Ann add 999999999999 candle 1: fast
+    5: Ann clear 999999999999: waits
+    6: Ann read 999999999999: waits
+    7: Bob add 999999999999 cocoa 1: waits
+    end: The replacement froze witness 1, found 0 updates there, and recovered 0 carts.
+    end: Ann clear 999999999999: fast
+    end: Ann read 999999999999: empty
+    end: Bob add 999999999999 cocoa 1: fast
+
+    {verdict}
+
+    """
+  with_tool(() => {
+    expect rehearse(source, "--witnesses 2") == CommandResult { stdout: expected }
+  })
+}
+
+test "an empty story has no blank line after it" with scenarios {
+  source = """
+    # Nothing happens
+    up witness 0
+    join Ann primary
+
+    """
+  expected = """
+    Final carts
+
+    {verdict}
+
+    """
+  with_tool(() => {
+    expect rehearse(source, "--list-carts") == CommandResult { stdout: expected }
+  })
+}
+
+test "a bad line exits with 2 before any story" with scenarios {
+  source =
+    "Ann add 1 cocoa 1\n\n# There are only backups 0 and 1\ndown backup 2\nAnn add 1 cocoa 0\n"
+  stderr =
+    "rush: line 4: there's no such backup: they're counted from 0, and --backups says how many\n"
+  with_tool(() => {
+    expect rehearse(source, "--backups 2") == CommandResult { exit_code: 2, stderr }
+  })
+}
+
+test "an unreadable script exits with 2" with scenarios {
+  with_tool(() => {
+    refused = run_command("--script missing.txt")
+    expect refused.exit_code == 2
+      and refused.stdout == ""
+      and refused.stderr.contains("missing.txt")
+  })
+}
+
+test "a rush's settings don't affect a script" with scenarios {
+  with_tool(() => {
+    expect rehearse("Ann clear 50\nBob read 50", "--shoppers 1 --carts 1 --crashes 9 --loss 100")
+      == CommandResult { stdout: "1: Ann clear 50: fast\n2: Bob read 50: empty\n\n{verdict}\n" }
   })
 }

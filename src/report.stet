@@ -1,6 +1,7 @@
 // Describes a finished rush or rehearsal.
 import sorted
 import ./cart { Change, Update }
+import ./cluster { Cluster }
 import ./messages { Node }
 import ./primary { Replay, Restored }
 import ./rehearsal { Scene }
@@ -32,8 +33,8 @@ pub fn story(scenes: [Scene]) -> Text {
 }
 
 // Lists every cart that was updated.
-pub fn final_carts(rush: Rush) -> Text {
-  ledger = rush.simulation.cluster.primary.ledger
+pub fn final_carts(cluster: Cluster) -> Text {
+  ledger = cluster.primary.ledger
   var text = "Final carts\n"
   for cart in Set.of(ledger.log.map(update => update.cart)).keys().sorted() {
     text += "  cart {cart}: {ledger.snapshot(cart).contents}\n"

@@ -30,9 +30,13 @@ pub data Settings {
   repeats: Percent = 1,      // percentage that arrive twice
   delays: Percent = 1,       // percentage that are held up
   list_carts: Bool = false,  // also list every updated cart at the end
-} where loss < 100, "with --loss 100 no message arrives, so the rush would never end"
+  // rehearse this script instead: only --witnesses, --backups and --list-carts apply
+  script: cli.File? = none,
+}
+  where loss < 100 or script is not none,
+    "with --loss 100 no message arrives, so the rush would never end"
 
-pub Settings is cli.Cli
+pub Settings is cli.Cli { script as "--script FILE" }
 
 // What the shoppers experienced.
 pub type Event = began(shopper: Size, wish: Wish) | ended(outcome: Outcome, latency: Duration)
