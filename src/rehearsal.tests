@@ -1,3 +1,7 @@
+import random
+import ./audit
+import ./messages { Node }
+import ./model { Deed, Step }
 import ./report
 
 fn story_of(lines: [Str]) -> List<Text> {
@@ -52,4 +56,34 @@ test "an update may be acknowledged early while there's no primary, and is recov
     "end: The replacement froze witness 1, found 1 update there, and recovered 1 cart.",
     "  cart 1 (add sled x1, acknowledged early): sled x1",
   ]
+}
+
+type Few = Int where 1 <= it <= 3
+
+fn random_step(edit rng: random.Rng, witnesses: Few, backups: Few) -> Step {
+  (shopper, is_fault) = (rng.below(4), rng.chance(0.4))
+  witness = Node.witness(rng.below(witnesses))
+  match rng.below(16) {
+    0 => :crash
+    1..=3 => :set_down(:backup(rng.below(backups)), is_fault)
+    4..=5 => :set_down(witness, is_fault)
+    6..=7 => :set_cut(shopper, :primary, is_fault)
+    8 => :set_cut(shopper, witness, is_fault)
+    else => :ask(shopper, rng.below(3), [Deed.add, :add, :clear, :look][rng.below(4)])
+  }
+}
+
+test "every script ends, passes the audit and tells the model's story" (
+  seed: Int,
+  witnesses: Few,
+  backups: Few,
+) {
+  var rng = random.new(seed)
+  for _ in 0..10 {
+    steps = List.filled_by(rng.below(80), _ => random_step(edit rng, witnesses, backups))
+    written = script.parse(steps.map(step => step.words()).join("\n"), witnesses, backups)
+    finished = run(written)
+    audit.check_rehearsal(written, finished)
+    expect report.story(finished.story) == model.story(steps, witnesses, backups)
+  }
 }
