@@ -196,6 +196,12 @@ pub fn Cluster.tick(edit self, node: Node) -> List<Message> {
   }
 }
 
+pub fn Cluster.drop_repeated_replies(edit self) {
+  claim @follows(old self, [])
+
+  @primary.drop_repeated_replies()
+}
+
 pub fn Cluster.crash_primary(edit self) {
   claim @follows(old self, [])
 

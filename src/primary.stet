@@ -254,6 +254,13 @@ pub fn Primary.tick(edit self) -> List<Message> {
   }
 }
 
+// Each resend puts off its reply again. This keeps just the first of those that are alike.
+pub fn Primary.drop_repeated_replies(edit self) {
+  claim every each: Waiting { @waiting.has(each) == (old @waiting).has(each) }
+
+  @waiting = Set.of(@waiting).keys()
+}
+
 // Any backup will do, since an update only counts as backed up once they all have it.
 fn Primary.adopt(edit self, log: [Update]) {
   proved require @phase is :fetching_log

@@ -15,6 +15,8 @@ pub type Stage {
   // Whether a witness may be frozen, or hold what's backed up. Asking for a release after every
   // sending would do no harm, but takes time in proportion to all that the witnesses hold.
   is_release_due: Bool = false,
+  // How many the primary had put off when its repeats were last dropped.
+  distinct_replies: Size = 0,
 }
   claim every message in @in_flight { @cluster.admits(message) }
 
@@ -59,6 +61,12 @@ pub fn Stage.send(edit self, shopper: Size, wish: Wish) {
   }
 
   @post(:shopper(shopper), @cluster.resend(shopper))
+
+  // Every line resends all that waits, so repeats would fill memory during a long outage.
+  if @cluster.primary.waiting.size > 2 * @distinct_replies {
+    @cluster.drop_repeated_replies()
+    @distinct_replies = @cluster.primary.waiting.size
+  }
 }
 
 // Runs until a request ends, or else until the servers have finished all they can. Timers wait

@@ -80,3 +80,14 @@ test "however long a replacement waits for a witness, it starts from the same on
   expect stage.outcomes() == []
   expect stage.cluster.primary.phase is :serving(some(replay)) and replay.witness == 2
 }
+
+test "resends don't pile up at the primary, and its reply still comes" {
+  var stage = calm()
+  stage.endure([:down(:backup(0))])
+  _ = stage.submit(scarf)
+  for _ in 0..100 { expect stage.submit(cleared) == [] }
+  expect stage.cluster.primary.waiting.size <= 5
+
+  stage.heal()
+  expect stage.outcomes() == [:acknowledged(cleared, :conflict)]
+}
