@@ -25,6 +25,9 @@ data OpenRequest { wish: Wish, floor: Version }
 pub fn check(rush: Rush) { check_run(rush.simulation.cluster, rush.history) }
 
 pub fn check_rehearsal(script: Script, rehearsal: Rehearsal) {
+  // A script has to pass all that a rush does.
+  claim if succeeds { check_run returned _ }
+
   check_run(rehearsal.stage.cluster, rehearsal.stage.history)
   check_story(script.lines, rehearsal.story)
 }

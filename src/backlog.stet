@@ -1,7 +1,7 @@
 // A script's requests. Each waits behind its shopper's earlier ones until it has an answer.
 import sorted { SortedMap }
 import ./script { Errand, LineNumber }
-import ./shopper { Outcome }
+import ./shopper { Outcome, Wish }
 
 pub data Answer { errand: Errand, outcome: Outcome }
 
@@ -10,6 +10,29 @@ pub type Backlog {
   pub readonly queues: List<Deque<Errand>>,  // Each shopper's unanswered requests.
   // The line that's first in each queue, with its shopper.
   fronts: SortedMap<LineNumber, Size> = SortedMap(),
+  pub readonly added: ProofOnly<List<Errand>> = proof_only([]),
+}
+  // An answer is to its request's shopper, with the cart and the change that were asked for.
+  claim every answer in @answers {
+    answer.outcome.request().shopper == answer.errand.shopper
+      and answer.outcome.wish() == answer.errand.wish
+  }
+  claim every shopper, queue in @queues {
+    every errand in queue { errand.shopper == shopper }
+  }
+  // A shopper's requests are just those that were answered, in order, and then those that wait.
+  claim every shopper, queue in @queues {
+    errands_of(shopper, @added) == errands_of(shopper, answered(@answers)) + queue.items()
+  }
+
+pub spec fn errands_of(shopper: Int, errands: [Errand]) -> [Errand] {
+  errands.filter(errand => errand.shopper == shopper)
+}
+
+pub spec fn answered(answers: [Answer]) -> [Errand] { answers.map(answer => answer.errand) }
+
+pub spec fn Backlog.is_next(self, shopper: Int, wish: Wish) -> Bool {
+  @queues.get(shopper) is some(queue) and queue.size > 0 and queue[0].wish == wish
 }
 
 pub fn Backlog.new(shopper_count: Size) -> Backlog {
@@ -17,11 +40,19 @@ pub fn Backlog.new(shopper_count: Size) -> Backlog {
 }
 
 pub fn Backlog.add(edit self, errand: Errand) {
+  claim @added == old @added + [errand] and @answers == old @answers
+
   if not @is_waiting(errand.shopper) { _ = @fronts.put(errand.line, errand.shopper) }
   @queues[errand.shopper].push_back(errand)
+  @added = proof_only(@added + [errand])
 }
 
 pub fn Backlog.answer(edit self, outcome: Outcome) {
+  proved require @is_next(outcome.request().shopper, outcome.wish())
+  claim every other, queue in old @queues {
+    other == outcome.request().shopper or identical(@queues[other], queue)
+  }
+
   shopper = outcome.request().shopper
   errand = @queues[shopper].pop_front() else panic("a request ends only once")
   _ = @fronts.remove(errand.line)

@@ -1,5 +1,4 @@
 import ./samples { cleared, scarf }
-import ./shopper { Wish }
 
 fn backlog_of(shoppers: [Size]) -> Backlog {
   var backlog = Backlog(2)

@@ -29,6 +29,11 @@ fn conclude(finished: Rush) -> u8 {
 }
 
 fn run_script(path: Path, settings: Settings) -> u8 {
+  // A script that can't be read or has a bad line prints no story, and exits with 2.
+  claim before Console.print(_) { script.parse returned _ }
+  claim result
+    == if audit.check_rehearsal returned _ { 0 } else if script.parse returned _ { 1 } else { 2 }
+
   source = io.read(path) catch e { return io.report(2, "rush: {e}") }
   written = script.parse(source, settings.witnesses, settings.backups) catch bad {
     return io.report(2, "rush: line {bad.line}: {bad.problem.message}")
@@ -43,6 +48,8 @@ fn run_script(path: Path, settings: Settings) -> u8 {
 }
 
 fn report_failure(violation: Violation) -> u8 {
+  claim result == 1
+
   io.report(1, "rush: the audit failed: {violation.message}")
 }
 

@@ -1,5 +1,5 @@
 // Plays a script on a stage, and keeps the story of what each line led to.
-import ./backlog { Answer, Backlog }
+import ./backlog { Answer, Backlog, answered, errands_of }
 import ./cluster { Cluster }
 import ./messages { Epoch }
 import ./primary { Replay }
@@ -19,19 +19,51 @@ pub type Rehearsal {
   pub readonly story: List<Scene> = [],
   told_epoch: Epoch = 0,  // The latest primary whose recovery is in the story.
 }
+  claim is_in_step(@stage.cluster, @backlog)
+  claim every method {
+    @backlog.queues.size == old @backlog.queues.size
+      and @stage.cluster.witnesses.size == old @stage.cluster.witnesses.size
+      and @stage.cluster.backups.size == old @stage.cluster.backups.size
+  }
+  claim every method except [play] { @backlog.added == old @backlog.added }
+
+// Whether what each shopper has open is its earliest unanswered request.
+spec fn is_in_step(cluster: Cluster, backlog: Backlog) -> Bool {
+  every index, shopper in cluster.shoppers {
+    if shopper.open_request() is some(open) { backlog.is_next(index, open.wish) }
+  }
+}
+
+spec fn errands_in(lines: [Line]) -> [Errand] { lines.filter_map(line => line.as_errand()) }
 
 pub fn run(script: Script) -> Rehearsal {
+  // A shopper's answers go to its requests one by one, in the order written.
+  claim every shopper in 0..script.shoppers.size {
+    errands_of(shopper, answered(result.backlog.answers))
+      .is_prefix_of(errands_of(shopper, errands_in(script.lines)))
+  }
+
+  claim result.stage.cluster.witnesses.size == script.witness_count
+  claim result.stage.cluster.backups.size == script.backup_count
+
   var rehearsal = Rehearsal {
     stage: Stage(Cluster(script.witness_count, script.backup_count, script.shoppers.size)),
     backlog: Backlog(script.shoppers.size),
   }
 
-  for line in script.lines { rehearsal.play(line) }
+  for at, line in script.lines {
+    invariant rehearsal.backlog.added == errands_in(script.lines[..at])
+
+    rehearsal.play(line)
+  }
+
   rehearsal.play_end()
   rehearsal
 }
 
 fn Rehearsal.play(edit self, line: Line) {
+  claim @backlog.added == old @backlog.added + errands_in([line])
+
   match line {
     :errand(errand) => {
       @backlog.add(errand)
@@ -77,7 +109,11 @@ fn Rehearsal.play_round(edit self) -> Bool {
 }
 
 fn Rehearsal.settle(edit self) {
-  while @stage.next_outcome() is some(outcome) { @backlog.answer(outcome) }
+  while @stage.next_outcome() is some(outcome) {
+    invariant is_in_step(@stage.cluster, @backlog)
+
+    @backlog.answer(outcome)
+  }
 }
 
 fn Rehearsal.new_recovery(edit self) -> Replay? {

@@ -48,6 +48,12 @@ pub fn Stage.heal(edit self) {
 // Begins a request for this wish, or resends it if the shopper has it open. An update goes to the
 // witnesses before the primary, so their answers come back first.
 pub fn Stage.send(edit self, shopper: Size, wish: Wish) {
+  claim @cluster.shoppers.size == old @cluster.shoppers.size
+  claim every index, each in @cluster.shoppers {
+    each.open_request() == (old @cluster.shoppers)[index].open_request()
+      or (index == shopper and each.open_request()?.wish == wish)
+  }
+
   if @cluster.shoppers[shopper].task is :idle {
     @history.push(:began(shopper, wish))
     @post(:shopper(shopper), @cluster.begin(shopper, wish))
@@ -72,6 +78,22 @@ pub fn Stage.send(edit self, shopper: Size, wish: Wish) {
 // Runs until a request ends, or else until the servers have finished all they can. Timers wait
 // until nothing is in flight, so a shopper hears every answer to a sending before any copying.
 pub fn Stage.next_outcome(edit self) -> Outcome? {
+  // An outcome closes its shopper's open request, and nothing else changes one.
+  claim if result is some(outcome) {
+    (old @cluster.shoppers).get(outcome.request().shopper) is some(shopper)
+      and shopper.open_request() is some(open)
+      and open.wish == outcome.wish()
+  }
+
+  claim @cluster.shoppers.size == old @cluster.shoppers.size
+  claim every index, shopper in @cluster.shoppers {
+    if result is some(outcome) and outcome.request().shopper == index {
+      shopper.open_request() is none
+    } else {
+      shopper.open_request() == (old @cluster.shoppers)[index].open_request()
+    }
+  }
+
   loop {
     if @in_flight.pop_front() is some(message) {
       reaction = @cluster.deliver(message)
