@@ -2,7 +2,8 @@
 
 A marketplace acknowledges independent cart updates in one round trip, by parking them at witnesses
 until the primary's backups catch up. This program has the rules for each node, and a command that
-runs them through a holiday rush with crashes, on a simulated network.
+runs them through a holiday rush with crashes, on a simulated network, or through a
+[script](#rehearse-a-sale) of your own.
 
     stet build
     tmp/main --updates 40 --reads 10 --shoppers 4 --carts 12 --crashes 1 --outages 1
@@ -38,6 +39,54 @@ code is 1 if the audit fails, and 2 for a bad option. A million updates take abo
 backup. Nothing limits memory: a rush that outgrows it exits with 102 if an allocation is refused,
 but the system may kill it first.
 
+## Rehearse a sale
+`--script FILE` runs the same nodes through a written scenario, with no clock or random faults. Of
+the other options, only `--witnesses`, `--backups` and `--list-carts` apply. With this in sale.txt,
+
+    Ann add 1 cocoa 1
+
+    # There are only backups 0 and 1
+    down backup 2
+    Ann add 1 cocoa 0
+
+`tmp/main --script sale.txt --backups 1 --list-carts` prints
+
+    3: Ann add 7 cocoa 2: fast
+    4: Bob add 7 scarf 1: waits
+    5: Cy read 7: waits
+    7: The replacement froze witness 1, found 1 update there, and recovered 1 cart.
+      cart 7 (add cocoa x2, acknowledged early): cocoa x2
+    7: Bob add 7 scarf 1: fast
+    7: Cy read 7: cocoa x2, scarf x1
+    9: Ann remove 7 cocoa: slow, after a missing answer
+
+    Final carts
+      cart 7: scarf x1
+
+    Audit passed: every update was kept exactly once, and no read was stale or undone.
+
+| Line | Meaning |
+|-|-|
+| `NAME add CART ITEM COUNT`, `NAME remove CART ITEM`, `NAME clear CART` | A shopper updates a cart. |
+| `NAME read CART` | A shopper reads a cart. |
+| `down NODE`, `up NODE` | `witness N` or `backup N`, counted from 0, goes down or comes back. |
+| `cut NAME SERVER`, `join NAME SERVER` | Messages between a shopper and `primary` or `witness N` are lost from the cut until the join, even across crashes. |
+| `crash` | The primary dies, even one that's recovering. |
+
+NAME is an ASCII capital, then any ASCII letters or digits. CART is 0 to 999999999999, COUNT is 1 to
+255, and ITEM is candle, cocoa, mittens, puzzle, scarf or sled. Spaces or tabs separate words, and
+`#` starts a comment. A bad line or an unreadable file exits with 2, before any story.
+
+After each line the servers finish all they can. Then each shopper's earliest unanswered request is
+sent or resent, in line order, and such rounds repeat until one ends no request. After the Kth crash,
+the replacement takes the log of the lowest backup that's up, and freezes the first witness that's
+up, going round from number K modulo their count. After the last line, every node comes up and every
+cut is joined, as a line called `end`.
+
+A million lines without faults take about 4 seconds and 1.3 GB. A long outage takes time in
+proportion to its square, since all that waits is sent again and again. With a backup down, 15,000
+waiting shoppers take about a minute, and so do 200,000 fast updates.
+
 ## How it works
 - A [shopper](src/shopper.stet) sends each update to the primary and every witness. It's acknowledged
   early if they all accept it under the same primary, and otherwise once every backup has it.
@@ -47,10 +96,11 @@ but the system may kill it first.
 - A replacement primary takes one backup's log, freezes one witness, and replays what the log lacks.
 
 ## What's proved
-These hold of the code that runs, for any number of nodes and crashes, however messages are lost,
-repeated or reordered. They rest on the kinds of crash that [NOTES.md](NOTES.md) describes, and say
-nothing of a step that panics. The main claims are in [cluster.stet](src/cluster.stet), and the
-reasons in [safety.stet](src/safety.stet) and [history.stet](src/history.stet).
+These hold of the code that runs, in a rush or a script, for any number of nodes and crashes, however
+messages are lost, repeated or reordered. They rest on the kinds of crash that [NOTES.md](NOTES.md)
+describes, and say nothing of a step that panics. The main claims are in
+[cluster.stet](src/cluster.stet), and the reasons in [safety.stet](src/safety.stet) and
+[history.stet](src/history.stet).
 - An update is acknowledged early only when every witness has stored it, and still holds it unless
   every backup has it by then. Otherwise it's acknowledged only when every backup has it.
 - From then on it's always at every witness or at every backup, and whichever primary is serving has
@@ -75,12 +125,19 @@ reasons in [safety.stet](src/safety.stet) and [history.stet](src/history.stet).
   soon as they all have. A reply that was put off for it is then sent, unless the primary crashes.
   This point and the last are about single steps, and don't show that a request ends.
 - A rush has as many witnesses and backups as its settings say.
-- A rush exits with 0 if it passed its audit, and with 1 if it failed it.
+- In a script, a shopper's answers go to its requests one by one, in the order written, and each has
+  its request's cart and change. None is answered twice. That none is left unanswered, and that the
+  story has those answers, is checked on every run. Reading the script's lines is only tested.
+- A rush or a script exits with 0 if it passed its audit, and with 1 if it failed it. A script's
+  audit includes all of a rush's. A script that can't be read or is refused prints no story, and
+  exits with 2.
 
 ## What's checked on every run
 The [audit](src/audit.stet) compares what shoppers asked and were told with the final log. Each
 request got one answer, to what it asked. Each update is in the log once, no request missed what was
-acknowledged or seen before it began, no read was undone, and every backup has the same log.
+acknowledged or seen before it began, no read was undone, and every backup has the same log. For a
+script, it also checks that the story answers each request exactly once, and each shopper's in the
+order written.
 
 ## What's only tested
 - Every request is answered in the end, no node panics, independent updates take one round trip on a
@@ -88,3 +145,5 @@ acknowledged or seen before it began, no read was undone, and every backup has t
 - The rush hands each wish and outcome on unchanged, between its own records and the cluster.
 - The workload, the outages, the network's fault rates, the audit, and the report's counts, times
   and wording.
+- Every script ends. Its rounds, its choice of backup and witness, and its story agree with a
+  [slow model](src/model.tests), on generated scripts.
