@@ -1,7 +1,9 @@
 # Notes
 
 ## Open questions
-- **Is a rush's setting still checked beside `--script`?** The ticket says that it has no effect. Here a value outside its option's range, such as `--shoppers 0`, is still a bad option. `--loss 100` is allowed, since it's only refused because a rush would never end.
+- **Should `free` drop an update that's acknowledged but not backed up?** The ticket has every witness that's up drop its update. But a crash could then lose this one, against rule 2. So the witnesses keep it, and aren't counted: the story may say `freed at 0 witnesses` of a cart that's still blocked.
+- **May `free` reach a shopper who's offline?** Ann may have heard from every witness before they dropped her update. If those answers still counted, the primary's alone would acknowledge it early, and a crash could lose it. So she forgets them, even across a cut. `free` also sees whether she's been acknowledged, and what the backups have, even those that are down. A rehearsal can do all that, but real servers would need more protocol.
+- **Should the message for a line of no known form list `free CART`?** It doesn't, since a script without `free` has to give the same output as before. A bad `free` line has its own message.
 
 ## Rules that must always hold
 The first seven hold of a rush and of a script alike, and both get the same audit.
@@ -14,6 +16,8 @@ The first seven hold of a rush and of a script alike, and both get the same audi
 7. What takes effect is what I asked for: my cart and my change. If I ask for the same change twice, it takes effect twice.
 8. Each request in my script gets exactly one answer, and each shopper's answers come in the order written.
 9. Scripts change no rush: without `--script`, the same options give the same report as before.
+10. Freeing a cart leaves every other cart's parked updates where they are.
+11. `free` changes no rush and no script without it: they give the same output as before.
 
 ## Other rules
 - Two updates of one cart always conflict, even if they name different items.
@@ -37,8 +41,11 @@ The first seven hold of a rush and of a script alike, and both get the same audi
 
 ### In a script
 - A script has no size limit.
+- A value outside its option's range, such as `--shoppers 0`, is a bad option beside `--script` too. `--loss 100` is allowed there, since it's only refused because a rush would never end.
 - Lines end with LF or CR LF, and a byte-order mark at the start is skipped. A `#` starts a comment even inside a word, and a comment needn't be UTF-8.
-- A number may have leading zeros, which the story repeats as written. `Ann` and `ANN` are different shoppers.
+- A number may have leading zeros, which the story repeats as written in a request, and leaves out of a freed cart. `Ann` and `ANN` are different shoppers.
 - A request begins when it's first sent, which is after its own line if its shopper has an earlier one unanswered.
 - A message to a node that's down, or across a cut, is lost for good. A read that waited shows the first answer that reaches its shopper, which is the cart as it stood at that sending.
 - A recovered cart isn't marked "acknowledged early" if the acknowledgment follows the recovery, even in the same line.
+- `free` has each witness that's up drop its update of that cart, unless the update is acknowledged and some backup lacks it. A witness that's down is left as it is, also when it comes back.
+- A dropped update's request stays open, and is resent as usual. It can still end fast, but only once each witness that dropped it has stored it again.
