@@ -43,11 +43,15 @@ but the system may kill it first.
 `--script FILE` runs the same nodes through a written scenario, with no clock or random faults. Of
 the other options, only `--witnesses`, `--backups` and `--list-carts` apply. With this in sale.txt,
 
-    Ann add 1 cocoa 1
-
-    # There are only backups 0 and 1
-    down backup 2
-    Ann add 1 cocoa 0
+    # The primary crashes while its only backup is down
+    down backup 0
+    Ann add 7 cocoa 2
+    Bob add 7 scarf 1
+    Cy read 7
+    crash
+    up backup 0
+    down witness 2
+    Ann remove 7 cocoa
 
 `tmp/main --script sale.txt --backups 1 --list-carts` prints
 
