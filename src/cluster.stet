@@ -216,6 +216,28 @@ pub fn Cluster.crash_primary(edit self) {
   proof history.primary_crashes(old @history, (old self).servers(), @primary)
 }
 
+// Has a witness drop its update of this cart, and returns whether it did. It keeps one that's
+// acknowledged and not yet backed up, since a crash could then lose it.
+//
+// No message may be in flight, or a late answer could vouch for what was dropped.
+pub fn Cluster.free(edit self, index: Size, cart: CartId) -> Bool {
+  update = @witnesses[index].held.get(cart) else return false
+  owner = update.id.shopper
+  if not @shoppers[owner].is_awaiting(update) and not @outlives_witnesses(update) { return false }
+
+  @witnesses[index].free(cart)
+  @shoppers[owner].forget_stored(update, index)
+  true
+}
+
+// Whether every backup has this update, as does the primary if it has taken a log. The primary may
+// not know that, since it loses count in a crash.
+fn Cluster.outlives_witnesses(self, update: Update) -> Bool {
+  if @primary.is_backed_up(update) { return true }
+  @backups.all(backup => backup.log[@primary.backed_up..].has(update))
+    and (@primary.phase is :fetching_log or @primary.ledger.version_of(update) is not none)
+}
+
 fn Cluster.deliver_to_primary(edit self, body: ToPrimary) -> List<Message> {
   proved require @admits(:to_primary(body))
   claim @follows(old self, result)

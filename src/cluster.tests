@@ -133,6 +133,31 @@ test "no schedule loses, repeats or reorders an update, or shows a stale or unsa
   }
 }
 
+// A cart is only freed while no message is in flight, so those that are get lost.
+fn Adversary.free(edit self, index: Size, cart_id: Size) -> Bool {
+  @in_flight.clear()
+  before = @cluster.witnesses.map(each => each.held)
+  is_dropped = @cluster.free(index, cart_id)
+  for at, each in @cluster.witnesses {
+    var expected = copy before[at]
+    if is_dropped and at == index { expect expected.swap_remove(cart_id) is not none }
+    expect each.held == expected
+  }
+
+  if @cluster.witnesses[index].held.get(cart_id) is some(kept) { expect @acknowledged.has(kept) }
+  is_dropped
+}
+
+test "nor does one that frees carts" (seed: Int, witnesses: Few, backups: Few) {
+  var adversary = Adversary { cluster: Cluster(witnesses, backups, 3) }, rng = random.new(seed)
+  for _ in 0..1500 {
+    adversary.act(edit rng)
+    if rng.chance(0.03) { _ = adversary.free(rng.below(witnesses), rng.below(3)) }
+    adversary.check_survival()
+    adversary.check_order()
+  }
+}
+
 fn Adversary.deliver_all(edit self, is_chosen: fn(Message) -> Bool) {
   while @in_flight.find_where(is_chosen) is some(at) { @deliver(@in_flight.remove(at)) }
 }
@@ -236,5 +261,30 @@ test "an update whose answer was lost is still fast when it's resent" {
   while adversary.in_flight.is_empty() { adversary.in_flight = adversary.cluster.tick(:shopper(0)) }
   adversary.deliver_all(_ => true)
   expect adversary.cluster.backups.all(each => each.log.is_empty())
+  expect adversary.acknowledged.size == 1
+}
+
+test "freeing a cart doesn't drop a fast update that no backup has" {
+  var adversary = Adversary { cluster: Cluster(3, 2, 1) }
+  adversary.begin(0, :change(0, :add(:scarf, 1)))
+  adversary.deliver_all(_ => true)
+  for index in 0..3 { expect not adversary.free(index, 0) }
+
+  adversary.recover()
+  expect adversary.cluster.primary.ledger.log.size == 1
+}
+
+test "a witness that dropped an update has to store it again before it's fast" {
+  freed = each(0..3)
+  var adversary = Adversary { cluster: Cluster(3, 2, 1) }
+  adversary.begin(0, :change(0, :add(:scarf, 1)))
+  adversary.deliver_all(message => message is not :to_primary(_))
+  expect adversary.free(freed, 0)
+
+  adversary.in_flight = adversary.cluster.resend(0)
+  adversary.deliver_all(message => message.recipient() != :witness(freed))
+  expect adversary.acknowledged == []
+
+  adversary.deliver_all(_ => true)
   expect adversary.acknowledged.size == 1
 }

@@ -229,6 +229,17 @@ pub fn Shopper.receive(edit self, message: ToShopper) -> Outcome? {
   outcome
 }
 
+pub fn Shopper.is_awaiting(self, update: Update) -> Bool {
+  @task is :updating(attempt) and attempt.update == update
+}
+
+// Stops counting a witness's answers, since it has dropped this update.
+pub fn Shopper.forget_stored(edit self, update: Update, witness: Size) {
+  if edit @task is :updating(attempt) and attempt.update == update {
+    attempt.stored_in[witness].clear()
+  }
+}
+
 pub fn Shopper.requests(self) -> List<Message> {
   match @task {
     :idle => []

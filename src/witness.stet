@@ -100,6 +100,9 @@ pub fn Witness.receive(edit self, message: ToWitness) -> List<Message> {
 // witness after a crash, so it's sent even if nothing is held.
 pub fn Witness.tick(self) -> List<Message> { [:to_primary(:still_holding(@index, @held.values()))] }
 
+// Drops whatever is held for this cart. Whether that's safe is for the caller to judge.
+pub fn Witness.free(edit self, cart: CartId) { @held.swap_remove(cart) }
+
 fn Witness.store(edit self, update: Update) -> List<Message> {
   claim every other: Update {
     if (old self).holds(other) { @holds(other) }
