@@ -76,6 +76,7 @@ the other options, only `--witnesses`, `--backups` and `--list-carts` apply. Wit
 | `down NODE`, `up NODE` | `witness N` or `backup N`, counted from 0, goes down or comes back. |
 | `cut NAME SERVER`, `join NAME SERVER` | Messages between a shopper and `primary` or `witness N` are lost from the cut until the join, even across crashes. |
 | `crash` | The primary dies, even one that's recovering. |
+| `free CART` | Every witness that's up drops the update that it holds for that cart, unless it's acknowledged and some backup lacks it. |
 
 NAME is an ASCII capital, then any ASCII letters or digits. CART is 0 to 999999999999, COUNT is 1 to
 255, and ITEM is candle, cocoa, mittens, puzzle, scarf or sled. Spaces or tabs separate words, and

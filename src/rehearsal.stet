@@ -1,13 +1,17 @@
 // Plays a script on a stage, and keeps the story of what each line led to.
 import ./backlog { Answer, Backlog, answered, errands_of }
+import ./cart { CartId }
 import ./cluster { Cluster }
 import ./messages { Epoch }
 import ./primary { Replay }
 import ./script { Errand, Line, LineNumber, Script }
 import ./stage { Stage }
 
+pub data Freed { cart: CartId, witness_count: Size }
+
 pub data Scene {
   line: LineNumber?,  // This is none for the end.
+  freed: Freed? = none,
   recovery: Replay?,
   answers: List<Answer>,    // In line order.
   waiting: Errand? = none,  // The line's own request, if it's unanswered.
@@ -75,6 +79,11 @@ fn Rehearsal.play(edit self, line: Line) {
       @stage.apply(incident)
       scene = @play_out(number)
       @story.push(scene)
+    }
+    :free(number, cart) => {
+      freed = Freed { cart, witness_count: @stage.free(cart) }
+      scene = @play_out(number)
+      @story.push(Scene { ..scene, freed })
     }
   }
 }

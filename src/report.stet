@@ -17,6 +17,11 @@ pub fn story(scenes: [Scene]) -> Text {
   var text = "", fast = Set<Update>()  // The updates that have been acknowledged early so far.
   for scene in scenes {
     line = if scene.line is some(number) { "{number}" } else { "end" }
+    if scene.freed is some(freed) {
+      witnesses = freed.witness_count.with_noun("witness", "witnesses")
+      text += "{line}: Cart {freed.cart} was freed at {witnesses}.\n"
+    }
+
     if scene.recovery is some(replay) {
       text += "{line}: The replacement {describe_replay(replay, fast)}"
     }

@@ -14,7 +14,7 @@ pub data Errand { line: LineNumber, shopper: Size, wish: Wish, words: Text }
 
 pub data Link { shopper: Size, server: Node }
 pub type Incident = down(Node) | up(Node) | cut(Link) | join(Link) | crash
-pub type Line = errand(Errand) | incident(LineNumber, Incident)
+pub type Line = errand(Errand) | incident(LineNumber, Incident) | free(LineNumber, CartId)
 
 pub fn Line.as_errand(self) -> Errand? {
   if self is :errand(errand) { errand } else { none }
@@ -31,6 +31,7 @@ pub data BadLine { line: LineNumber, problem: Problem }
 
 pub table Problem | message: LogLine {
   bad_form        | "expected NAME add CART ITEM COUNT, NAME remove CART ITEM, NAME clear CART, NAME read CART, down NODE, up NODE, cut NAME SERVER, join NAME SERVER or crash"
+  bad_free        | "expected free CART"
   bad_name        | "a shopper's name is an ASCII capital, then any ASCII letters or digits"
   bad_cart        | "a cart is a number from 0 to 999999999999"
   bad_item        | "an item is candle, cocoa, mittens, puzzle, scarf or sled"
@@ -63,6 +64,8 @@ fn Script.parse_line(edit self, line: LineNumber, words: [Str]) -> Line {
     ["up", ..] => :incident(line, :up(@parse_node(words[1..])))
     ["cut", name, ..] => :incident(line, :cut(@parse_link(name, words[2..])))
     ["join", name, ..] => :incident(line, :join(@parse_link(name, words[2..])))
+    ["free", cart] => :free(line, parse_cart(cart))
+    ["free", ..] => fail Problem.bad_free
     else => {
       wish = parse_wish(words[1..])
       :errand(Errand { line, shopper: @parse_shopper(words[0]), wish, words: words.join(" ") })

@@ -22,6 +22,11 @@ test "each kind of incident is read" {
   ]
 }
 
+test "a cart to free is written as in a request" {
+  expect lines_of("free 0\n free\t007 # Ann's\nfree 999999999999")
+    == [:free(1, 0), :free(2, 7), :free(3, 999_999_999_999)]
+}
+
 test "comments and blank lines are counted, and words are kept as written" {
   expect lines_of("\u{feff}# crash\r\n \t\r\n\n\tAnn  read\t007# crash\r\n")
     == [:errand(Errand { line: 4, shopper: 0, wish: :look(7), words: "Ann read 007" })]
@@ -43,6 +48,13 @@ test "the first bad line is refused, with what's wrong" {
     ("Ann read\u{c}1", Problem.bad_form),
     ("crash now", Problem.bad_form),
     ("cut", Problem.bad_form),
+    ("Free 1", Problem.bad_form),
+    ("free", Problem.bad_free),
+    ("free 1 2", Problem.bad_free),
+    ("free read 1", Problem.bad_free),
+    ("free Ann", Problem.bad_cart),
+    ("free +1", Problem.bad_cart),
+    ("free 1000000000000", Problem.bad_cart),
     ("ann read 1", Problem.bad_name),
     ("An_n read 1", Problem.bad_name),
     ("Zoë read 1", Problem.bad_name),

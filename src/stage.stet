@@ -1,5 +1,6 @@
 // Runs a cluster with no clock. Messages arrive in the order that they were sent, unless their node
 // is down or their link is cut, and a server's timer fires only when there's work for it.
+import ./cart { CartId }
 import ./cluster { Cluster }
 import ./messages { Message, Node }
 import ./rush { Event }
@@ -36,6 +37,18 @@ pub fn Stage.apply(edit self, incident: Incident) {
       @is_release_due = true
     }
   }
+}
+
+// Frees a cart at each witness that's up, and returns how many of them dropped an update.
+pub fn Stage.free(edit self, cart: CartId) -> Size {
+  require @in_flight.is_empty()
+
+  var dropped: Size = 0
+  for index in 0..@cluster.witnesses.size {
+    if @is_up(:witness(index)) and @cluster.free(index, cart) { dropped += 1 }
+  }
+
+  dropped
 }
 
 // Brings every node up, and joins every cut.
