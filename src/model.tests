@@ -9,6 +9,7 @@ pub type Step =
   | set_down(node: Node, is_down: Bool)
   | set_cut(shopper: Size, server: Node, is_cut: Bool)
   | crash
+  | free(cart: Size)
 
 pub fn Step.words(self) -> Text {
   match self {
@@ -19,6 +20,7 @@ pub fn Step.words(self) -> Text {
     :set_cut(shopper, server, is_cut) =>
       "{if is_cut { "cut" } else { "join" }} S{shopper} {name_of(server)}"
     :crash => "crash"
+    :free(cart) => "free {cart}"
   }
 }
 
@@ -93,7 +95,26 @@ fn Model.apply(edit self, line: Int, step: Step) {
       @copied.fill(0)
       @put_off.clear()
     }
+    :free(cart) => {
+      dropped = @free(cart)
+      @story += "{line}: Cart {cart} was freed at {dropped.with_noun("witness", "witnesses")}.\n"
+    }
   }
+}
+
+fn Model.free(edit self, cart: Size) -> Int {
+  var dropped = 0
+  for index in 0..@witnesses.size {
+    if @down.has(:witness(index)) { continue }
+    for line in @witnesses[index].held.filter(each => @requests[each].cart == cart) {
+      if @requests[line].answer is not none and @backups.any(log => not log.has(line)) { continue }
+      @witnesses[index].held.retain(each => each != line)
+      @requests[line].accepted_by.retain(each => each.0 != :witness(index))
+      dropped += 1
+    }
+  }
+
+  dropped
 }
 
 fn Model.play_out(edit self, label: Str) {

@@ -58,6 +58,71 @@ test "an update may be acknowledged early while there's no primary, and is recov
   ]
 }
 
+test "an acknowledged update that a backup lacks isn't freed, and survives a crash" {
+  story = story_of([
+    "down backup 0",
+    "Ann add 1 sled 1",
+    "free 1",
+    "down backup 1",
+    "crash",
+    "free 1",
+    "up backup 0",
+  ])
+  expect story == [
+    "2: Ann add 1 sled 1: fast",
+    "3: Cart 1 was freed at 0 witnesses.",
+    "6: Cart 1 was freed at 0 witnesses.",
+    "7: The replacement froze witness 1, found 1 update there, and recovered 1 cart.",
+    "  cart 1 (add sled x1, acknowledged early): sled x1",
+  ]
+}
+
+test "an acknowledged update that every backup has is freed, though no primary knows that" {
+  story = story_of([
+    "down backup 0",
+    "Ann add 1 sled 1",
+    "down backup 1",
+    "crash",
+    "up backup 0",
+    "free 1",
+    "crash",
+    "Bob read 1",
+  ])
+  expect story[3..] == [
+    "6: Cart 1 was freed at 3 witnesses.",
+    "7: The replacement froze witness 2, found 0 updates there, and recovered 0 carts.",
+    "8: Bob read 1: waits",
+    "end: Bob read 1: sled x1",
+  ]
+}
+
+test "an update that the primary has is freed if it's still unacknowledged" {
+  story = story_of(["down backup 0", "cut Ann witness 2", "Ann add 1 sled 1", "free 1"])
+  expect story[1] == "4: Cart 1 was freed at 2 witnesses."
+}
+
+test "answers from before a cart was freed don't make its update fast" {
+  story = story_of([
+    "cut Ann primary",
+    "Ann add 1 sled 1",
+    "cut Ann witness {each(0..3)}",
+    "free 1",
+    "join Ann primary",
+  ])
+  expect story.last() == "5: Ann add 1 sled 1: slow, after a missing answer"
+}
+
+test "the answer of a witness that was down when a cart was freed still counts" {
+  story = story_of([
+    "cut Ann primary",
+    "Ann add 1 sled 1",
+    "down witness 0",
+    "free 1",
+    "join Ann primary",
+  ])
+  expect story[1..] == ["4: Cart 1 was freed at 2 witnesses.", "5: Ann add 1 sled 1: fast"]
+}
+
 type Few = Int where 1 <= it <= 3
 
 fn random_step(edit rng: random.Rng, witnesses: Few, backups: Few) -> Step {
@@ -81,9 +146,26 @@ test "every script ends, passes the audit and tells the model's story" (
   var rng = random.new(seed)
   for _ in 0..10 {
     steps = List.filled_by(rng.below(80), _ => random_step(edit rng, witnesses, backups))
-    written = script.parse(steps.map(step => step.words()).join("\n"), witnesses, backups)
-    finished = run(written)
-    audit.check_rehearsal(written, finished)
-    expect report.story(finished.story) == model.story(steps, witnesses, backups)
+    check_against_model(steps, witnesses, backups)
   }
+}
+
+test "so does every script that frees carts" (seed: Int, witnesses: Few, backups: Few) {
+  var rng = random.new(seed)
+  for _ in 0..10 {
+    var steps = List<Step>()
+    for _ in 0..rng.below(80) {
+      steps.push(random_step(edit rng, witnesses, backups))
+      if rng.chance(0.3) { steps.push(:free(rng.below(3))) }
+    }
+
+    check_against_model(steps, witnesses, backups)
+  }
+}
+
+fn check_against_model(steps: [Step], witnesses: Few, backups: Few) {
+  written = script.parse(steps.map(step => step.words()).join("\n"), witnesses, backups)
+  finished = run(written)
+  audit.check_rehearsal(written, finished)
+  expect report.story(finished.story) == model.story(steps, witnesses, backups)
 }
