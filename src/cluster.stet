@@ -1,7 +1,7 @@
 // All the nodes together. It hands each message to its node, and knows nothing about time or
 // delivery.
 import ./backup { Backup }
-import ./cart { CartId, Item, Update, quantity_after }
+import ./cart { CartId, Item, RequestId, Update, quantity_after }
 import ./history { History }
 import ./ledger { has_no_repeats, missing_from }
 import ./messages { Message, Node, ToBackup, ToPrimary, ToShopper, ToWitness }
@@ -19,6 +19,7 @@ pub type Cluster {
   pub readonly shoppers: List<Shopper>,
   acknowledged: ProofOnly<List<Update>> = proof_only([]),
   durable: ProofOnly<List<Update>> = proof_only([]),
+  unparked: ProofOnly<List<Update>> = proof_only([]),
   history: ProofOnly<History> = proof_only(History()),
 }
   // Every acknowledged update is at every backup, or else at every witness.
@@ -61,9 +62,24 @@ pub type Cluster {
   claim every index, shopper in @shoppers {
     shopper.index == index and @history.admits_shopper(shopper)
   }
+  claim @history.has_all(@acknowledged)
+  claim every update: Update {
+    if @history.has(Request.of_update(update)) { @acknowledged.has(update) != @is_open(update) }
+  }
+  claim every earlier: Update {
+    every id: RequestId {
+      if @history.precedes(earlier, id) { @acknowledged.has(earlier) or @durable.has(earlier) }
+    }
+  }
 
 spec fn Cluster.servers(self) -> Servers {
-  Servers { primary: @primary, witnesses: @witnesses, backups: @backups, durable: @durable }
+  Servers {
+    primary: @primary,
+    witnesses: @witnesses,
+    backups: @backups,
+    durable: @durable,
+    unparked: @unparked,
+  }
 }
 
 // Whether some node could have sent this message.
@@ -77,6 +93,21 @@ spec fn Cluster.is_at_every_backup(self, update: Update) -> Bool {
 
 spec fn Cluster.is_at_every_witness(self, update: Update) -> Bool {
   every witness in @witnesses { witness.holds(update) }
+}
+
+spec fn Cluster.is_open(self, update: Update) -> Bool {
+  @shoppers.get(update.id.shopper) is some(owner)
+    and owner.open_request() == Request.of_update(update)
+}
+
+// Whether a replacement has taken a log without this update, and has yet to replay a witness.
+spec fn Cluster.is_due_for_replay(self, update: Update) -> Bool {
+  @primary.phase is :freezing(_) and not @primary.ledger.log.has(update)
+}
+
+// Whether an acknowledgment rests on the witnesses.
+pub spec fn Cluster.must_stay_parked(self, update: Update) -> Bool {
+  @acknowledged.has(update) and (not @is_at_every_backup(update) or @is_due_for_replay(update))
 }
 
 // Whether all that could be delivered before a step still can be, along with what the step sent.
@@ -221,9 +252,32 @@ pub fn Cluster.crash_primary(edit self) {
 //
 // No message may be in flight, or a late answer could vouch for what was dropped.
 pub fn Cluster.free(edit self, index: Size, cart: CartId) -> Bool {
+  spec before = (old @witnesses)[index]
+
+  claim result == (before.held.get(cart) is some(update) and not @must_stay_parked(update))
+  claim if result {
+    @witnesses[index].is_freed_from(before, cart)
+  } else {
+    identical(self, old self)
+  }
+
+  claim every at, witness in @witnesses { at == index or identical(witness, (old @witnesses)[at]) }
+  claim every update: Update {
+    @must_stay_parked(update) == (old self).must_stay_parked(update)
+  }
+
+  // Every request stays open.
+  claim @shoppers.size == old @shoppers.size
+  claim every at, shopper in @shoppers {
+    shopper.open_request() == (old @shoppers)[at].open_request()
+  }
+
   update = @witnesses[index].held.get(cart) else return false
   owner = update.id.shopper
-  if not @shoppers[owner].is_awaiting(update) and not @outlives_witnesses(update) { return false }
+  if not @shoppers[owner].is_awaiting(update) {
+    if not @outlives_witnesses(update) { return false }
+    @unparked = proof_only(@unparked + [update])
+  }
 
   @witnesses[index].free(cart)
   @shoppers[owner].forget_stored(update, index)
@@ -233,6 +287,10 @@ pub fn Cluster.free(edit self, index: Size, cart: CartId) -> Bool {
 // Whether every backup has this update, as does the primary if it has taken a log. The primary may
 // not know that, since it loses count in a crash.
 fn Cluster.outlives_witnesses(self, update: Update) -> Bool {
+  claim result
+    == (@is_at_every_backup(update)
+      and (@primary.phase is :fetching_log or @primary.ledger.log.has(update)))
+
   if @primary.is_backed_up(update) { return true }
   @backups.all(backup => backup.log[@primary.backed_up..].has(update))
     and (@primary.phase is :fetching_log or @primary.ledger.version_of(update) is not none)

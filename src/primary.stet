@@ -90,8 +90,9 @@ pub spec fn Primary.may_become(self, next: Primary, message: ToPrimary) -> Bool 
 
 pub spec fn Primary.may_enter_phase(self, next: Primary, message: ToPrimary) -> Bool {
   match (@phase, message) {
-    (:fetching_log, :fetched(epoch, log)) if epoch == @epoch =>
-      next.phase is :freezing(_) and keeps_order_of(next.ledger.log, log)
+    (:fetching_log, :fetched(epoch, log)) if epoch == @epoch => next.phase is :freezing(_)
+      and keeps_order_of(next.ledger.log, log)
+      and every update in log { next.ledger.log.has(update) }
     (:freezing(_), :frozen(epoch, witness, held)) if epoch == @epoch => next.phase
         is :serving(some(replay))
       and replay.witness == witness

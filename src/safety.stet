@@ -2,7 +2,8 @@
 //
 // `is_sound` describes the servers, and `admits` describes the messages that they could have sent.
 // Any admitted message keeps them sound, and stays admitted for good, so it doesn't matter when or
-// how often it arrives.
+// how often it arrives. Freeing a cart is the exception: it leaves them sound, but a message from
+// before it may no longer be admitted.
 import ./backup { Backup }
 import ./cart { Update }
 import ./ledger { has_no_repeats }
@@ -18,6 +19,13 @@ pub spec data Servers {
   witnesses: List<Witness>,
   backups: List<Backup>,
   durable: List<Update>,  // The longest log that any primary has counted as backed up.
+  // Updates that were freed at a witness once every backup had them, whether or not it was counted.
+  unparked: List<Update>,
+}
+
+// Whether a log has all that the witnesses can't be relied on to replay.
+spec fn Servers.is_covered_by(self, log: [Update]) -> Bool {
+  @durable.is_prefix_of(log) and every update in @unparked { log.has(update) }
 }
 
 pub spec fn Servers.is_sound(self) -> Bool {
@@ -30,7 +38,7 @@ pub spec fn Servers.is_sound(self) -> Bool {
 spec fn Servers.is_primary_sound(self) -> Bool {
   @primary.backed_up <= @durable.size
     and @primary.copied.size == @backups.size
-    and (@primary.phase is :fetching_log or @durable.is_prefix_of(@primary.ledger.log))
+    and (@primary.phase is :fetching_log or @is_covered_by(@primary.ledger.log))
     and match @primary.phase {
       :serving(none) => @primary.epoch == 0
       // The freeze moved that witness on, so it can't store anything more for a dead primary.
@@ -44,7 +52,7 @@ spec fn Servers.is_backup_sound(self, index: Int) -> Bool {
   backup = @backups.get(index) else return false
   confirmed = @primary.copied.get(index) else return false
   backup.index == index
-    and @durable.is_prefix_of(backup.log)
+    and @is_covered_by(backup.log)
     and if backup.epoch < @primary.epoch {
       confirmed == 0
     } else {
@@ -80,9 +88,7 @@ spec fn Servers.admits_to_primary(self, message: ToPrimary) -> Bool {
       and epoch <= backup.epoch
       and (epoch < @primary.epoch or version <= backup.log.size)
     :fetched(epoch, log) => epoch <= @primary.epoch
-      and (epoch < @primary.epoch
-        or @primary.phase is not :fetching_log
-        or @durable.is_prefix_of(log))
+      and (epoch < @primary.epoch or @primary.phase is not :fetching_log or @is_covered_by(log))
     :frozen(epoch, index, held) => @witnesses.get(index) is some(witness)
       and epoch <= witness.epoch
       and (@is_past_recovery(epoch) or held == witness.held.values())
@@ -108,7 +114,7 @@ spec fn Servers.admits_to_backup(self, index: Size, message: ToBackup) -> Bool {
       is_in_log = from + updates.size <= log.size and updates == log[from..from + updates.size]
       @is_past_recovery(epoch)
         and (epoch < @primary.epoch or is_in_log)
-        and (not would_replace or @durable.is_prefix_of(updates))
+        and (not would_replace or @is_covered_by(updates))
     }
   }
 }
@@ -142,7 +148,9 @@ pub spec fn Servers.admits_shopper(self, shopper: Shopper) -> Bool {
 
 // Any replacement would find this update, and a primary that's serving has it.
 pub spec fn Servers.keeps(self, update: Update) -> Bool {
-  (@durable.has(update) or every witness in @witnesses { witness.holds(update) })
+  (@durable.has(update)
+      or @unparked.has(update)
+      or every witness in @witnesses { witness.holds(update) })
     and (@primary.phase is not :serving(_) or @primary.ledger.log.has(update))
 }
 

@@ -72,6 +72,7 @@ pub type Shopper {
   ticks_waited: Size = 0,
 }
   claim if @task is :updating(attempt) { attempt.stored_in.size == @witness_count }
+  claim if @task is :updating(attempt) { attempt.update.id.shopper == @index }
   // Only `begin` touches the counter, so no id is given out twice.
   claim every method { @index == old @index }
   claim every method except [begin] { @request_count == old @request_count }
@@ -235,6 +236,12 @@ pub fn Shopper.is_awaiting(self, update: Update) -> Bool {
 
 // Stops counting a witness's answers, since it has dropped this update.
 pub fn Shopper.forget_stored(edit self, update: Update, witness: Size) {
+  claim @open_request() == (old self).open_request()
+  claim every answer: ToShopper {
+    is_void = answer is :stored(stored, _, index) and stored == update and index == witness
+    @has_heard(answer) == ((old self).has_heard(answer) and not is_void)
+  }
+
   if edit @task is :updating(attempt) and attempt.update == update {
     attempt.stored_in[witness].clear()
   }

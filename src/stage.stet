@@ -39,9 +39,36 @@ pub fn Stage.apply(edit self, incident: Incident) {
   }
 }
 
+spec fn Stage.should_drop(self, index: Int, cart: CartId) -> Bool {
+  witness = @cluster.witnesses.get(index) else return false
+  update = witness.held.get(cart) else return false
+  not @down.has(:witness(witness.index)) and not @cluster.must_stay_parked(update)
+}
+
 // Frees a cart at each witness that's up, and returns how many of them dropped an update.
 pub fn Stage.free(edit self, cart: CartId) -> Size {
   require @in_flight.is_empty()
+
+  spec before = old @cluster
+
+  // A witness that's up drops its update of this cart, unless an acknowledgment rests on it. No
+  // other cart's is touched, and nor is any other witness.
+  claim every index, witness in @cluster.witnesses {
+    if (old self).should_drop(index, cart) {
+      witness.is_freed_from(before.witnesses[index], cart)
+    } else {
+      identical(witness, before.witnesses[index])
+    }
+  }
+
+  claim result
+    == range_list(0, before.witnesses.size).count(index => (old self).should_drop(index, cart))
+
+  // Every request stays open.
+  claim @cluster.shoppers.size == before.shoppers.size
+  claim every index, shopper in @cluster.shoppers {
+    shopper.open_request() == before.shoppers[index].open_request()
+  }
 
   var dropped: Size = 0
   for index in 0..@cluster.witnesses.size {

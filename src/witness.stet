@@ -100,8 +100,19 @@ pub fn Witness.receive(edit self, message: ToWitness) -> List<Message> {
 // witness after a crash, so it's sent even if nothing is held.
 pub fn Witness.tick(self) -> List<Message> { [:to_primary(:still_holding(@index, @held.values()))] }
 
+// Whether it holds nothing for this cart, and is otherwise as it was.
+pub spec fn Witness.is_freed_from(self, before: Witness, cart: CartId) -> Bool {
+  identical(self, Witness { ..before, held: @held })
+    and not @held.has(cart)
+    and every other: CartId { other == cart or @held.get(other) == before.held.get(other) }
+}
+
 // Drops whatever is held for this cart. Whether that's safe is for the caller to judge.
-pub fn Witness.free(edit self, cart: CartId) { @held.swap_remove(cart) }
+pub fn Witness.free(edit self, cart: CartId) {
+  claim @is_freed_from(old self, cart)
+
+  @held.swap_remove(cart)
+}
 
 fn Witness.store(edit self, update: Update) -> List<Message> {
   claim every other: Update {
