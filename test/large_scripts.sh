@@ -28,3 +28,17 @@ rehearse 1999 'slow, after a conflict'
 
 { echo 'down backup 0'; repeat 100 'Ann add & sled 1'; repeat 500 crash; } > sale.txt
 rehearse 100 fast --witnesses 200 --backups 200
+
+# Many carts are blocked and freed in turn.
+repeat 1000 'cut S& primary\nS& clear &\ncut S& witness 0\nfree &\nAnn add & sled 1' > sale.txt
+rehearse 1000 'Cart [0-9]* was freed at 1 witness\.' --witnesses 1
+
+# After a long log, a fast update that a backup lacks is kept however often its cart is freed.
+{
+  repeat 100000 'Ann add & sled 1'
+  printf 'down backup 2\nAnn clear 1\n'
+  repeat 100000 'free 1'
+  printf 'down backup 0\ndown backup 1\ncrash\nup backup 2\n'
+} > sale.txt
+rehearse 100000 'Cart 1 was freed at 0 witnesses\.'
+grep -q '^  cart 1 (clear, acknowledged early): empty$' story
