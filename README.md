@@ -88,14 +88,22 @@ the replacement takes the log of the lowest backup that's up, and freezes the fi
 up, going round from number K modulo their count. After the last line, every node comes up and every
 cut is joined, as a line called `end`.
 
-A million lines without faults take about 4 seconds and 1.3 GB. A long outage takes time in
-proportion to its square, since all that waits is sent again and again. With a backup down, 15,000
-waiting shoppers take about a minute, and so do 200,000 fast updates.
+`free` clears a cart that's blocked by the parked update of a shopper who went offline. Its line
+begins with an entry such as `7: Cart 12 was freed at 3 witnesses.`, which counts those that dropped
+an update. The request stays open and is resent as usual, so it may be parked again at once. It can
+still end fast, once those witnesses have stored it again. An acknowledged update stays parked, and
+isn't counted, until every backup has it, since a crash could otherwise lose it.
+
+A million lines without faults take about 4 seconds and 1.3 GB, or 1.9 GB if each has its own
+shopper. A long outage takes time in proportion to its square, since all that waits is sent again and
+again. With a backup down, 15,000 waiting shoppers take about a minute, and so do 200,000 fast
+updates.
 
 ## How it works
 - A [shopper](src/shopper.stet) sends each update to the primary and every witness. It's acknowledged
   early if they all accept it under the same primary, and otherwise once every backup has it.
-- A [witness](src/witness.stet) holds at most one update for each cart, until that is backed up.
+- A [witness](src/witness.stet) holds at most one update for each cart, until that is backed up
+  or a script frees the cart.
 - The [primary](src/primary.stet) orders the updates, and copies its log to the
   [backups](src/backup.stet). An update or a read of a cart that isn't backed up waits.
 - A replacement primary takes one backup's log, freezes one witness, and replays what the log lacks.
@@ -103,7 +111,8 @@ waiting shoppers take about a minute, and so do 200,000 fast updates.
 ## What's proved
 These hold of the code that runs, in a rush or a script, for any number of nodes and crashes, however
 messages are lost, repeated or reordered. They rest on the kinds of crash that [NOTES.md](NOTES.md)
-describes, and say nothing of a step that panics. The main claims are in
+describes, and say nothing of a step that panics. A cart may only be freed while no message is in
+flight, which is checked on every call. The main claims are in
 [cluster.stet](src/cluster.stet), and the reasons in [safety.stet](src/safety.stet) and
 [history.stet](src/history.stet).
 - An update is acknowledged early only when every witness has stored it, and still holds it unless
@@ -129,6 +138,10 @@ describes, and say nothing of a step that panics. The main claims are in
   primary keeps sending each backup what it hasn't confirmed, and counts an update as backed up as
   soon as they all have. A reply that was put off for it is then sent, unless the primary crashes.
   This point and the last are about single steps, and don't show that a request ends.
+- Freeing a cart drops its update at each witness that's up, unless the update is acknowledged and
+  some backup, or the log that a replacement has just taken, lacks it. It leaves alone every other
+  cart's updates and every witness that's down, closes no request, and counts just the witnesses that
+  dropped one. Passing it the line's cart, and putting that count in the story, is only tested.
 - A rush has as many witnesses and backups as its settings say.
 - In a script, a shopper's answers go to its requests one by one, in the order written, and each has
   its request's cart and change. None is answered twice. That none is left unanswered, and that the
@@ -150,5 +163,5 @@ order written.
 - The rush hands each wish and outcome on unchanged, between its own records and the cluster.
 - The workload, the outages, the network's fault rates, the audit, and the report's counts, times
   and wording.
-- Every script ends. Its rounds, its choice of backup and witness, and its story agree with a
-  [slow model](src/model.tests), on generated scripts.
+- Every script ends. Its rounds, its choice of backup and witness, what it frees and its story agree
+  with a [slow model](src/model.tests), on generated scripts.
