@@ -110,11 +110,13 @@ updates.
 
 ## What's proved
 These hold of the code that runs, in a rush or a script, for any number of nodes and crashes, however
-messages are lost, repeated or reordered. They rest on the kinds of crash that [NOTES.md](NOTES.md)
-describes, and say nothing of a step that panics. A cart may only be freed while no message is in
-flight, which is checked on every call. The main claims are in
-[cluster.stet](src/cluster.stet), and the reasons in [safety.stet](src/safety.stet) and
+messages are lost, repeated or reordered. They assume that shoppers don't crash, and that witnesses
+and backups keep their storage while down. They say nothing of a step that panics. Reading the options
+and the script, and turning the results into text, is [only tested](#whats-only-tested). The main
+claims are in [cluster.stet](src/cluster.stet), and the reasons in [safety.stet](src/safety.stet) and
 [history.stet](src/history.stet).
+
+### Updates, reads and crashes
 - An update is acknowledged early only when every witness has stored it, and still holds it unless
   every backup has it by then. Otherwise it's acknowledged only when every backup has it.
 - From then on it's always at every witness or at every backup, and whichever primary is serving has
@@ -123,29 +125,40 @@ flight, which is checked on every call. The main claims are in
   and a read shows the cart that was asked for. Each request gets a new id, and is applied at most once.
 - A request comes after every update of its cart that was acknowledged or backed up before it began:
   a read shows that update, and an update is applied on top of it.
-- A read shows only updates that every backup has and keeps. One that touches an update which isn't
-  backed up waits until it is.
-- A witness never holds two updates of one cart. In whatever order it lists them, and whichever of
-  them the backup had, the replacement [ends up with the same carts](src/proofs/replay.stet).
-- A replacement's list of recovered carts has just those whose update the witness held and the
-  fetched log lacked, as they stood after the replay. One line is made for each. Putting those lines
-  in the report, under the right crash, is only tested.
-- A witness that isn't frozen stores any update whose cart is free there. A serving primary answers
-  a read of a backed-up cart at once. It answers an update each time that it's sent, and calls it a
-  conflict only if an earlier update of its cart isn't backed up. A shopper who has had every answer
-  under one primary takes the early acknowledgment, whatever else arrived in between.
-- A shopper resends its request until it ends, and the primary's final answer ends it. A serving
-  primary keeps sending each backup what it hasn't confirmed, and counts an update as backed up as
-  soon as they all have. A reply that was put off for it is then sent, unless the primary crashes.
-  This point and the last are about single steps, and don't show that a request ends.
-- Freeing a cart drops its update at each witness that's up, unless the update is acknowledged and
-  some backup, or the log that a replacement has just taken, lacks it. It leaves alone every other
-  cart's updates and every witness that's down, closes no request, and counts just the witnesses that
-  dropped one. Passing it the line's cart, and putting that count in the story, is only tested.
-- A rush has as many witnesses and backups as its settings say.
-- In a script, a shopper's answers go to its requests one by one, in the order written, and each has
-  its request's cart and change. None is answered twice. That none is left unanswered, and that the
-  story has those answers, is checked on every run. Reading the script's lines is only tested.
+- A read shows only updates that every backup has and keeps. If the primary has applied an update of
+  its cart that isn't backed up, the read waits until it is.
+- A witness never holds two updates of one cart, and the order in which a replacement replays them
+  [makes no difference to any cart](src/proofs/replay.stet). Which backup's log it takes can make one,
+  since updates that weren't yet acknowledged may then land in another order.
+- A replacement lists a cart as recovered just when the witness held an update of it that the backup's
+  log lacked. It lists the cart as it stood after the replay.
+
+### Each node's next step
+These are proved of one node at a time. That messages and timers reach the nodes, so that a request
+ends, is only tested.
+- A witness that isn't frozen stores an update, unless it holds another of that cart.
+- A serving primary answers a read of a backed-up cart at once. It answers an update each time that it
+  arrives, and calls it a conflict only if an earlier update of its cart isn't backed up.
+- A serving primary keeps sending each backup what it hasn't confirmed. Once they've all confirmed an
+  update, it counts as backed up, and the replies that waited for it are sent.
+- An update is acknowledged early as soon as its shopper has heard the primary and every witness
+  accept it, under the same primary. `free` cancels the answers of a witness that drops the update.
+- The primary's final answer ends a request. In a rush, the shopper resends it until it ends. A
+  script's resends are only tested.
+
+### Freeing a cart
+The rules above hold with `free` because it sees every node, even one that's down or cut off, as real
+servers couldn't. It also needs no message to be in flight, which is checked on every call.
+- Each witness that's up drops its update of that cart, unless the update is acknowledged and a
+  recovery could still need it: some backup lacks it, or the log that a replacement has just taken does.
+- Other carts' updates and witnesses that are down are left alone, and every open request stays open.
+- The count is of just the witnesses that dropped an update.
+
+### The command
+- A rush or a script keeps as many witnesses and backups as it was set up with.
+- In a script, each shopper's requests are answered in the order written, and none twice. Each answer
+  has its request's cart and change. That none is left unanswered, and that the story has those
+  answers, is checked on every run.
 - A rush or a script exits with 0 if it passed its audit, and with 1 if it failed it. A script's
   audit includes all of a rush's. A script that can't be read or is refused prints no story, and
   exits with 2.
@@ -161,7 +174,9 @@ order written.
 - Every request is answered in the end, no node panics, independent updates take one round trip on a
   sound network, and once faults stop, a recovery finishes and every cart is fast again.
 - The rush hands each wish and outcome on unchanged, between its own records and the cluster.
-- The workload, the outages, the network's fault rates, the audit, and the report's counts, times
-  and wording.
+- Reading the options and a script's lines, and acting on the node or the cart that a line names.
+- The workload, the outages, the network's fault rates and the audit.
+- Turning the results into text: the wording, a rush's counts and times, the final carts, which crash
+  a recovered cart is listed under, and whether it's marked "acknowledged early".
 - Every script ends. Its rounds, its choice of backup and witness, what it frees and its story agree
   with a [slow model](src/model.tests), on generated scripts.
