@@ -564,6 +564,35 @@ test "a value outside its option's range is refused beside a script too" with sc
   })
 }
 
+test "a carriage return with no LF after it is refused, even in a comment" with scenarios {
+  (source, line) = each(
+    ("# c\rAnn add 1 sled 1\r", 1),
+    ("down backup 0\r\n\r\nAnn add 1 sled 1 # and then\rcrash\nAnn read 1\nAnn add 1 sled 0\n", 3),
+  )
+  stderr = "rush: line {line}: a carriage return has to be directly followed by a line feed\n"
+  with_tool(() => {
+    expect rehearse(source) == CommandResult { exit_code: 2, stderr }
+  })
+}
+
+test "CR LF still ends a line, and a cut may name a shopper who makes no request" with scenarios {
+  source = "# CR LF is still a line end\r\ncut Anne primary # nobody of that name shops\r\n\r\n"
+    + "Ann add 1 sled 1\r\nAnn read 1 # the last line has no end"
+  expected = """
+    4: Ann add 1 sled 1: fast
+    5: Ann read 1: sled x1
+
+    Final carts
+      cart 1: sled x1
+
+    {verdict}
+
+    """
+  with_tool(() => {
+    expect rehearse(source, "--list-carts") == CommandResult { stdout: expected }
+  })
+}
+
 const readme: Str = embed "../README.md"
 
 // The README's indented block that follows these words.
