@@ -1,3 +1,5 @@
+import random
+
 fn lines_of(source: [u8]) -> List<Line> { parse(source, 3, 2).lines }
 
 test "each kind of request is read, and a name stands for one shopper" {
@@ -82,4 +84,29 @@ test "the first bad line is refused, with what's wrong" {
 fn refusal(source: Str) -> BadLine? {
   _ = lines_of(source) catch bad { return bad }
   none
+}
+
+const pieces: List<List<u8>> = [
+  copy "crash".bytes,
+  ['#'],
+  [' '],
+  ['\n'],
+  ['\r', '\n'],
+  ['\r'],
+  [0xe2],
+]
+
+// Counts the commands that someone sees in an editor, where any CR or LF starts a new line.
+fn commands_shown(source: [u8]) -> Int {
+  rows = source.replace("\r", "\n")
+  rows.split('\n').filter(row => not row.cut('#').0.trim().is_empty()).size
+}
+
+test "a script that's accepted has every command that an editor shows" (seed: Int) {
+  var rng = random.new(seed)
+  for _ in 0..200 {
+    source = List.filled_by(rng.below(8), _ => pieces[rng.below(pieces.size)]).flat_map(it => it)
+    accepted = lines_of(source) catch _ { continue }
+    expect accepted.size == commands_shown(source)
+  }
 }
