@@ -18,6 +18,7 @@ The first seven hold of a rush and of a script alike, and both get the same audi
 9. Scripts change no rush: without `--script`, the same options give the same report as before.
 10. Freeing a cart leaves every other cart's parked updates where they are.
 11. `free` changes no rush and no script without it: they give the same output as before.
+12. If my script passes, every line of it has run: no lone carriage return hides one.
 
 ## Other rules
 - Two updates of one cart always conflict, even if they name different items.

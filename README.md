@@ -80,7 +80,8 @@ the other options, only `--witnesses`, `--backups` and `--list-carts` apply. Wit
 
 NAME is an ASCII capital, then any ASCII letters or digits. CART is 0 to 999999999999, COUNT is 1 to
 255, and ITEM is candle, cocoa, mittens, puzzle, scarf or sled. Spaces or tabs separate words, and
-`#` starts a comment. A bad line or an unreadable file exits with 2, before any story.
+`#` starts a comment. A carriage return that isn't directly followed by LF makes its line bad, even in
+a comment or at the file's end. A bad line or an unreadable file exits with 2, before any story.
 
 After each line the servers finish all they can. Then each shopper's earliest unanswered request is
 sent or resent, in line order, and such rounds repeat until one ends no request. After the Kth crash,

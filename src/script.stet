@@ -31,6 +31,7 @@ pub data BadLine { line: LineNumber, problem: Problem }
 
 pub table Problem | message: LogLine {
   bad_form        | "expected NAME add CART ITEM COUNT, NAME remove CART ITEM, NAME clear CART, NAME read CART, down NODE, up NODE, cut NAME SERVER, join NAME SERVER or crash"
+  lone_cr         | "a carriage return has to be directly followed by a line feed"
   bad_free        | "expected free CART"
   bad_name        | "a shopper's name is an ASCII capital, then any ASCII letters or digits"
   bad_cart        | "a cart is a number from 0 to 999999999999"
@@ -47,9 +48,12 @@ pub fn parse(source: [u8], witness_count: NodeCount, backup_count: NodeCount) ->
   var script = Script { witness_count, backup_count }
   text = source.utf8_lossy()  // Every word is ASCII, so only a comment gets away with a bad byte.
   for index, written in text.lines() {
+    line = index + 1
+
+    // An editor may show what follows a lone CR as a line of its own, which a comment would hide.
+    if written.has('\r') { fail BadLine { line, problem: :lone_cr } }
     words = written.cut('#').0.split_in(blanks).filter(word => not word.is_empty())
     if words.is_empty() { continue }
-    line = index + 1
     parsed = script.parse_line(line, words) catch problem { fail BadLine { line, problem } }
     script.lines.push(parsed)
   }

@@ -51,6 +51,10 @@ test "the first bad line is refused, with what's wrong" {
     ("crash now", Problem.bad_form),
     ("cut", Problem.bad_form),
     ("Free 1", Problem.bad_form),
+    ("\rcrash", Problem.lone_cr),
+    ("crash\r\r", Problem.lone_cr),
+    ("# \r ", Problem.lone_cr),
+    ("Ann buy\r1", Problem.lone_cr),
     ("free", Problem.bad_free),
     ("free 1 2", Problem.bad_free),
     ("free read 1", Problem.bad_free),
@@ -79,6 +83,12 @@ test "the first bad line is refused, with what's wrong" {
     ("up backup -1", Problem.no_such_backup),
   )
   expect refusal("crash\n\n{bad}\nnonsense") == BadLine { line: 3, problem: expected }
+}
+
+test "a CR at the file's end is refused, unless an earlier line is bad" {
+  expect refusal("crash\r\n{each("", "crash", "# c")}\r") == BadLine { line: 2, problem: :lone_cr }
+  expect refusal("\u{feff}\r") == BadLine { line: 1, problem: :lone_cr }
+  expect refusal("Ann\n\r") == BadLine { line: 1, problem: :bad_form }
 }
 
 fn refusal(source: Str) -> BadLine? {
