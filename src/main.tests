@@ -593,6 +593,15 @@ test "CR LF still ends a line, and a cut may name a shopper who makes no request
   })
 }
 
+test "a line of no known form is told every form" with scenarios {
+  stderr = "rush: line 1: expected NAME add CART ITEM COUNT, NAME remove CART ITEM, "
+    + "NAME clear CART, NAME read CART, down NODE, up NODE, cut NAME SERVER, join NAME SERVER, "
+    + "crash or free CART\n"
+  with_tool(() => {
+    expect rehearse("fre 1\n") == CommandResult { exit_code: 2, stderr }
+  })
+}
+
 const readme: Str = embed "../README.md"
 
 // The README's indented block that follows these words.
