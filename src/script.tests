@@ -120,3 +120,26 @@ test "a script that's accepted has every command that an editor shows" (seed: In
     expect accepted.size == commands_shown(source)
   }
 }
+
+// This has no `else`, so a new kind of line has to be given its form.
+fn form_of(line: Line) -> Str {
+  match line {
+    :errand(errand) => match errand.wish {
+      :change(_, :add(_, _)) => "NAME add CART ITEM COUNT"
+      :change(_, :remove(_)) => "NAME remove CART ITEM"
+      :change(_, :clear) => "NAME clear CART"
+      :look(_) => "NAME read CART"
+    }
+    :incident(_, :down(_)) => "down NODE"
+    :incident(_, :up(_)) => "up NODE"
+    :incident(_, :cut(_)) => "cut NAME SERVER"
+    :incident(_, :join(_)) => "join NAME SERVER"
+    :incident(_, :crash) => "crash"
+    :free(_, _) => "free CART"
+  }
+}
+
+test "the message for a line of no known form lists every form" (lines: List<Line>) {
+  message = "{Problem.bad_form.message}"
+  for line in lines { expect message.contains(form_of(line)) }
+}
