@@ -3,7 +3,6 @@
 ## Open questions
 - **Should `free` drop an update that's acknowledged but not backed up?** The ticket has every witness that's up drop its update. But a crash could then lose this one, against rule 2. So the witnesses keep it, and aren't counted: the story may say `freed at 0 witnesses` of a cart that's still blocked.
 - **May `free` reach a shopper who's offline?** Ann may have heard from every witness before they dropped her update. If those answers still counted, the primary's alone would acknowledge it early, and a crash could lose it. So she forgets them, even across a cut. `free` also sees whether she's been acknowledged, and what the backups have, even those that are down. A rehearsal can do all that, but real servers would need more protocol.
-- **Should the message for a line of no known form list `free CART`?** It doesn't, since a script without `free` has to give the same output as before. A bad `free` line has its own message.
 
 ## Rules that must always hold
 The first seven hold of a rush and of a script alike, and both get the same audit.
@@ -17,7 +16,7 @@ The first seven hold of a rush and of a script alike, and both get the same audi
 8. Each request in my script gets exactly one answer, and each shopper's answers come in the order written.
 9. Scripts change no rush: without `--script`, the same options give the same report as before.
 10. Freeing a cart leaves every other cart's parked updates where they are.
-11. `free` changes no rush and no script without it: they give the same output as before.
+11. `free` changes no rush, and no story of a script without it.
 12. If my script passes, every line of it has run: no lone carriage return hides one.
 
 ## Other rules

@@ -30,7 +30,7 @@ pub type Script {
 pub data BadLine { line: LineNumber, problem: Problem }
 
 pub table Problem | message: LogLine {
-  bad_form        | "expected NAME add CART ITEM COUNT, NAME remove CART ITEM, NAME clear CART, NAME read CART, down NODE, up NODE, cut NAME SERVER, join NAME SERVER or crash"
+  bad_form        | "expected NAME add CART ITEM COUNT, NAME remove CART ITEM, NAME clear CART, NAME read CART, down NODE, up NODE, cut NAME SERVER, join NAME SERVER, crash or free CART"
   lone_cr         | "a carriage return has to be directly followed by a line feed"
   bad_free        | "expected free CART"
   bad_name        | "a shopper's name is an ASCII capital, then any ASCII letters or digits"
