@@ -602,6 +602,41 @@ test "a line of no known form is told every form" with scenarios {
   })
 }
 
+test "each read of a busy cart shows it as it stood when the read was first sent" with scenarios {
+  source = """
+    down backup 0
+    S1 add 7 sled 1
+    S2 read 7
+    S3 add 7 sled 1
+    S4 read 7
+    S5 add 7 sled 1
+    S6 read 7
+
+    """
+  expected = """
+    2: S1 add 7 sled 1: fast
+    3: S2 read 7: waits
+    4: S3 add 7 sled 1: waits
+    5: S4 read 7: waits
+    6: S5 add 7 sled 1: waits
+    7: S6 read 7: waits
+    end: S2 read 7: sled x1
+    end: S3 add 7 sled 1: slow, after a conflict
+    end: S4 read 7: sled x2
+    end: S5 add 7 sled 1: slow, after a conflict
+    end: S6 read 7: sled x3
+
+    Final carts
+      cart 7: sled x3
+
+    {verdict}
+
+    """
+  with_tool(() => {
+    expect rehearse(source, "--list-carts") == CommandResult { stdout: expected }
+  })
+}
+
 const readme: Str = embed "../README.md"
 
 // The README's indented block that follows these words.

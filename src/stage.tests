@@ -91,3 +91,19 @@ test "resends don't pile up at the primary, and its reply still comes" {
   stage.heal()
   expect stage.outcomes() == [:acknowledged(cleared, :conflict)]
 }
+
+test "a waiting read is put off once, however often its cart changes" {
+  var stage = Stage(Cluster(3, 2, 50))
+  stage.endure([:down(:backup(0))])
+  for shopper in 1..50 {
+    stage.send(shopper, :change(7, :add(:sled, 1)))
+    _ = stage.outcomes()
+    stage.send(0, :look(7))
+    expect stage.outcomes() == []
+  }
+
+  expect stage.cluster.primary.waiting.count(each => each.reply is :shown(_, _)) == 1
+
+  stage.heal()
+  expect stage.outcomes()[0] is :seen(_, snapshot) and "{snapshot.contents}" == "sled x1"
+}
