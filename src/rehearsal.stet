@@ -50,11 +50,7 @@ pub fn run(script: Script) -> Rehearsal {
   claim result.stage.cluster.witnesses.size == script.witness_count
   claim result.stage.cluster.backups.size == script.backup_count
 
-  var rehearsal = Rehearsal {
-    stage: Stage(Cluster(script.witness_count, script.backup_count, script.shoppers.size)),
-    backlog: Backlog(script.shoppers.size),
-  }
-
+  var rehearsal = Rehearsal(script)
   for at, line in script.lines {
     invariant rehearsal.backlog.added == errands_in(script.lines[..at])
 
@@ -63,6 +59,13 @@ pub fn run(script: Script) -> Rehearsal {
 
   rehearsal.play_end()
   rehearsal
+}
+
+fn Rehearsal.new(script: Script) -> Rehearsal {
+  Rehearsal {
+    stage: Stage(Cluster(script.witness_count, script.backup_count, script.shoppers.size)),
+    backlog: Backlog(script.shoppers.size),
+  }
 }
 
 fn Rehearsal.play(edit self, line: Line) {

@@ -125,8 +125,8 @@ test "the answer of a witness that was down when a cart was freed still counts" 
 
 type Few = Int where 1 <= it <= 3
 
-fn random_step(edit rng: random.Rng, witnesses: Few, backups: Few) -> Step {
-  (shopper, is_fault) = (rng.below(4), rng.chance(0.4))
+fn random_step(edit rng: random.Rng, witnesses: Few, backups: Few, shoppers: Size = 4) -> Step {
+  (shopper, is_fault) = (rng.below(shoppers), rng.chance(0.4))
   witness = Node.witness(rng.below(witnesses))
   match rng.below(16) {
     0 => :crash
@@ -163,9 +163,34 @@ test "so does every script that frees carts" (seed: Int, witnesses: Few, backups
   }
 }
 
+fn script_of(steps: [Step], witnesses: Few, backups: Few) -> Script {
+  script.parse(steps.map(step => step.words()).join("\n"), witnesses, backups)
+}
+
 fn check_against_model(steps: [Step], witnesses: Few, backups: Few) {
-  written = script.parse(steps.map(step => step.words()).join("\n"), witnesses, backups)
+  written = script_of(steps, witnesses, backups)
   finished = run(written)
   audit.check_rehearsal(written, finished)
   expect report.story(finished.story) == model.story(steps, witnesses, backups)
+}
+
+// Backup 0 stays down, while any other fault may come and go.
+fn random_outage(edit rng: random.Rng, witnesses: Few, backups: Few) -> List<Step> {
+  steps = List.filled_by(150, _ => random_step(edit rng, witnesses, backups, shoppers: 100))
+  [Step.set_down(:backup(0), true)] + steps.filter(step => step is not :set_down(:backup(0), _))
+}
+
+test "what the primary puts off grows no faster than the script's requests" (
+  seed: Int,
+  witnesses: Few,
+  backups: Few,
+) {
+  var rng = random.new(seed)
+  written = script_of(random_outage(edit rng, witnesses, backups), witnesses, backups)
+  var rehearsal = Rehearsal(written), requests = 0
+  for line in written.lines {
+    rehearsal.play(line)
+    if line is :errand(_) { requests += 1 }
+    expect rehearsal.stage.cluster.primary.waiting.size <= 2 * requests + 1
+  }
 }
