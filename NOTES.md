@@ -45,7 +45,8 @@ The first seven hold of a rush and of a script alike, and both get the same audi
 - Lines end with LF or CR LF, and a byte-order mark at the start is skipped. A `#` starts a comment even inside a word, and a comment needn't be UTF-8.
 - A number may have leading zeros, which the story repeats as written in a request, and leaves out of a freed cart. `Ann` and `ANN` are different shoppers.
 - A request begins when it's first sent, which is after its own line if its shopper has an earlier one unanswered.
-- A message to a node that's down, or across a cut, is lost for good. A read that waited shows the first answer that reaches its shopper, which is the cart as it stood at that sending.
+- A message to a node that's down, or across a cut, is lost for good. A read that waited shows the cart as it stood when the serving primary first got it.
+- A waiting read whose answer was lost across a cut is treated as first sent after the join. So it shows the cart as it stands then, and waits until that's backed up.
 - A recovered cart isn't marked "acknowledged early" if the acknowledgment follows the recovery, even in the same line.
 - `free` has each witness that's up drop its update of that cart, unless the update is acknowledged and some backup lacks it. A witness that's down is left as it is, also when it comes back.
 - A dropped update's request stays open, and is resent as usual. It can still end fast, but only once each witness that dropped it has stored it again.

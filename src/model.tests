@@ -178,8 +178,11 @@ fn Model.back_up(edit self) {
   }
 
   safe = @backed_up()
-  for reply in @put_off.filter(each => each.version <= safe) { @hear_final(reply) }
-  @put_off.retain(each => each.version > safe)
+  due = @put_off.filter(each => each.version <= safe)
+  for reply in due { @hear_final(reply) }
+
+  // A read whose answer was lost across a cut starts afresh, so its later sendings don't count.
+  @put_off.retain(each => due.all(reply => reply.line != each.line))
   for index in 0..@witnesses.size {
     if @down.has(:witness(index)) { continue }
     held = @witnesses[index].held.filter(line => not @log[..safe].has(line))

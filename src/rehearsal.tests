@@ -41,6 +41,22 @@ test "a read whose answer was cut off shows the cart as it stands when it's rese
   expect story.last() == "end: Bob read 1: sled x2"
 }
 
+test "a read whose answer was cut off starts afresh, though it was also sent before the cut" {
+  // Bob last reaches the primary when it has two sleds. Line 8 backs up one, and he misses that.
+  story = story_of([
+    "down backup 0",
+    "Ann add 1 sled 1",
+    "Bob read 1",
+    "down backup 1",
+    "Cy add 1 sled 1",
+    "Di add 1 sled 1",
+    "cut Bob primary",
+    "up backup 0",
+    "join Bob primary",
+  ])
+  expect story.has("end: Bob read 1: sled x3")
+}
+
 test "an update may be acknowledged early while there's no primary, and is recovered" {
   story = story_of([
     "down backup 0",

@@ -2,7 +2,7 @@
 // is down or their link is cut, and a server's timer fires only when there's work for it.
 import ./cart { CartId }
 import ./cluster { Cluster }
-import ./messages { Message, Node }
+import ./messages { Message, Node, Read }
 import ./rush { Event }
 import ./script { Incident, Link }
 import ./shopper { Outcome, Wish }
@@ -18,6 +18,8 @@ pub type Stage {
   is_release_due: Bool = false,
   // How many the primary had put off when its repeats were last dropped.
   distinct_replies: Size = 0,
+  // The reads that the primary has taken, and has yet to answer.
+  put_off: Set<Read> = Set(),
 }
   claim every message in @in_flight { @cluster.admits(message) }
 
@@ -34,6 +36,7 @@ pub fn Stage.apply(edit self, incident: Incident) {
     :join(link) => @cuts.swap_remove(link)
     :crash => {
       @cluster.crash_primary()
+      @put_off.clear()
       @is_release_due = true
     }
   }
@@ -100,6 +103,9 @@ pub fn Stage.send(edit self, shopper: Size, wish: Wish) {
     return
   }
 
+  // The primary would keep one more answer for each change of the cart, and only one can count.
+  if @cluster.shoppers[shopper].task is :reading(request) and @put_off.has(request) { return }
+
   // The witnesses will store an update again, though they have had its release.
   if @cluster.shoppers[shopper].task is :updating(attempt)
       and @cluster.primary.is_backed_up(attempt.update) {
@@ -137,6 +143,12 @@ pub fn Stage.next_outcome(edit self) -> Outcome? {
   loop {
     if @in_flight.pop_front() is some(message) {
       reaction = @cluster.deliver(message)
+      if message is :to_primary(:show(request))
+          and reaction.sent.is_empty()
+          and @cluster.primary.phase is :serving(_) {
+        @put_off.add(request)
+      }
+
       @post(message.recipient(), reaction.sent)
       if reaction.outcome is some(outcome) {
         @history.push(:ended(outcome, 0s))
@@ -174,6 +186,7 @@ fn Stage.post(edit self, sender: Node, take messages: List<Message>) {
   proved require every message in messages { @cluster.admits(message) }
 
   for message in take messages {
+    if message is :to_shopper(:shown(request, _)) { @put_off.swap_remove(request) }
     if @reaches(sender, message.recipient()) { @in_flight.push_back(message) }
   }
 }

@@ -25,6 +25,8 @@ rehearse 20000 fast
 rehearse 1 'sled x25500000'
 { echo 'down backup 0'; repeat 2000 'S& clear 1'; } > sale.txt
 rehearse 1999 'slow, after a conflict'
+{ echo 'down backup 0'; repeat 1000 'S& add 7 sled 1\nR& read 7'; } > sale.txt
+rehearse 1000 'sled x[0-9]*'
 
 { echo 'down backup 0'; repeat 100 'Ann add & sled 1'; repeat 500 crash; } > sale.txt
 rehearse 100 fast --witnesses 200 --backups 200
