@@ -1,0 +1,42 @@
+#!/bin/bash
+set -eu
+
+# Prints the milliseconds of processor time that a script takes. It has to pass its audit.
+spent_on() {
+  TIMEFORMAT='%3U %3S'
+  { time "$PROGRAM" --script "$1" > story; } 2> spent || return 1
+  grep -q '^Audit passed' story && awk '{ print int(($1 + $2) * 1000) }' spent
+}
+
+# sale.txt may take three times as long as quick.txt. It's stopped soon after that.
+keeps_up() {
+  quick=$(spent_on quick.txt)
+  limit=$((3 * quick))
+  spent=$(ulimit -t $((limit / 1000 + 1)); spent_on sale.txt) && [ "$spent" -le "$limit" ] && return
+  echo "$1: no pass within $limit ms"
+  exit 1
+}
+
+# Prints a line so many times, with a count from 1 in place of each &.
+repeat() { seq "$1" | sed "s/.*/$2/"; }
+
+{
+  printf 'down backup 0\ncut Ann witness 0\nAnn add 0 sled 1\ncut Ann primary\n'
+  printf 'up backup 0\ndown backup 0\n'
+  repeat 50000 'Bob add & sled 1'
+} > sale.txt
+grep -v 'cut Ann primary' sale.txt > quick.txt
+keeps_up "an offline shopper whose update was backed up"
+
+{
+  printf 'cut Ann primary\nAnn add 0 sled 1\n'
+  printf 'cut Ann witness %s\n' 0 1 2
+  printf 'crash\ndown backup 0\n'
+  repeat 50000 'Bob add & sled 1'
+} > sale.txt
+grep -v crash sale.txt > quick.txt
+keeps_up "an offline shopper whose update was recovered"
+
+repeat 4000 'cut S& primary\nS& add & sled 1' > quick.txt
+sed '4000a crash' quick.txt > sale.txt
+keeps_up "a crowd that's offline through a crash"
