@@ -40,3 +40,35 @@ keeps_up "an offline shopper whose update was recovered"
 repeat 4000 'cut S& primary\nS& add & sled 1' > quick.txt
 sed '4000a crash' quick.txt > sale.txt
 keeps_up "a crowd that's offline through a crash"
+
+# Prints some lines of every kind, about three shoppers and their own carts.
+random_faults() {
+  awk -v seed="$1" '
+    function below(n) { return int(rand() * n) }
+    function either(a, b) { return below(3) ? a : b }
+    BEGIN {
+      srand(seed)
+      for (line = 0; line < 30; line++) {
+        kind = below(10)
+        shopper = below(3)
+        if (kind == 0) print either("crash", "free 90000" shopper)
+        else if (kind == 1) print either("down", "up"), "backup", below(3)
+        else if (kind == 2) print either("down", "up"), "witness", below(3)
+        else if (kind <= 4) print either("cut", "join"), "S" shopper, "primary"
+        else if (kind <= 6) print either("cut", "join"), "S" shopper, "witness", below(3)
+        else print "S" shopper, either("clear", "read"), "90000" shopper
+      }
+    }'
+}
+
+# Whatever a few shoppers have been through, they don't slow a long outage that follows.
+for seed in $(seq 20); do
+  {
+    printf 'up witness %s\n' 0 1 2
+    printf 'up backup %s\n' 0 1 2
+    echo "down backup $((seed % 3))"
+    repeat 20000 'Bob add & sled 1'
+  } > quick.txt
+  { random_faults "$seed"; cat quick.txt; } > sale.txt
+  keeps_up "a long outage after the faults of seed $seed"
+done
