@@ -166,6 +166,13 @@ pub fn Cluster.resend(self, shopper: Size) -> List<Message> {
   @shoppers[shopper].requests()
 }
 
+// Releases this update at every witness again if it's backed up, without waiting to be asked.
+pub fn Cluster.repeat_release(self, update: Update) -> List<Message> {
+  claim every message in result { @admits(message) }
+
+  if @primary.is_backed_up(update) { @primary.releases([update]) } else { [] }
+}
+
 pub fn Cluster.deliver(edit self, message: Message) -> Reaction {
   proved require @admits(message)
   claim @follows(old self, result.sent)

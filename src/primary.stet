@@ -349,12 +349,15 @@ fn Primary.confirm(edit self, backup: Size, version: Version) -> List<Message> {
   reached = @copied.min() else panic("a backup has just confirmed")
   if reached <= @backed_up { return [] }
 
-  released = copy @ledger.log[@backed_up..reached]
-  releases = List.filled_by(
-    @witness_count,
-    witness => Message.to_witness(witness, :release(@epoch, released)),
-  )
+  releases = @releases(@ledger.log[@backed_up..reached])
   @advance_to(reached) + releases
+}
+
+pub fn Primary.releases(self, updates: [Update]) -> List<Message> {
+  List.filled_by(
+    @witness_count,
+    witness => Message.to_witness(witness, :release(@epoch, copy updates)),
+  )
 }
 
 // Counts the log as backed up this far, and returns the replies that were waiting for that.

@@ -106,13 +106,12 @@ pub fn Stage.send(edit self, shopper: Size, wish: Wish) {
   // The primary would keep one more answer for each change of the cart, and only one can count.
   if @cluster.shoppers[shopper].task is :reading(request) and @put_off.has(request) { return }
 
-  // The witnesses will store an update again, though they have had its release.
-  if @cluster.shoppers[shopper].task is :updating(attempt)
-      and @cluster.primary.is_backed_up(attempt.update) {
-    @is_release_due = true
-  }
-
   @post(:shopper(shopper), @cluster.resend(shopper))
+
+  // The witnesses will store an update again, though they have had its release, so another follows.
+  if @cluster.shoppers[shopper].task is :updating(attempt) {
+    @post(:primary, @cluster.repeat_release(attempt.update))
+  }
 
   // Every line resends all that waits, so repeats would fill memory during a long outage.
   if @cluster.primary.waiting.size > 2 * @distinct_replies {
