@@ -41,6 +41,10 @@ repeat 4000 'cut S& primary\nS& add & sled 1' > quick.txt
 sed '4000a crash' quick.txt > sale.txt
 keeps_up "a crowd that's offline through a crash"
 
+{ echo 'down backup 0'; repeat 30000 'Bob add & sled 1\ndown witness 1\nup witness 1'; } > sale.txt
+grep -v witness sale.txt > quick.txt
+keeps_up "a witness that keeps coming back"
+
 # Prints some lines of every kind, about three shoppers and their own carts.
 random_faults() {
   awk -v seed="$1" '
