@@ -13,9 +13,10 @@ pub type Stage {
   in_flight: Deque<Message> = Deque(),
   down: Set<Node> = Set(),
   cuts: Set<Link> = Set(),
-  // Whether a witness may be frozen, or hold what's backed up. Asking for a release after every
-  // sending would do no harm, but takes time in proportion to all that the witnesses hold.
-  is_release_due: Bool = false,
+  // The witnesses that may be frozen, unaware of a crash, or holding what's backed up. Only they
+  // ask for a release, since that takes time in proportion to all that they hold.
+  behind: Set<Size> = Set(),
+  is_release_due: Bool = false,  // Whether one of those may be up.
   // How many the primary had put off when its repeats were last dropped.
   distinct_replies: Size = 0,
   // The reads that the primary has taken, and has yet to answer.
@@ -37,6 +38,7 @@ pub fn Stage.apply(edit self, incident: Incident) {
     :crash => {
       @cluster.crash_primary()
       @put_off.clear()
+      for index in 0..@cluster.witnesses.size { @behind.add(index) }
       @is_release_due = true
     }
   }
@@ -155,9 +157,11 @@ pub fn Stage.next_outcome(edit self) -> Outcome? {
       }
     } else if @can_primary_advance() {
       @tick(:primary)
-    } else if @is_release_due {
+    } else if @is_release_due and @cluster.primary.phase is :serving(_) {
       @is_release_due = false
-      for index in 0..@cluster.witnesses.size { @tick(:witness(index)) }
+      for index in 0..@cluster.witnesses.size {
+        if @is_up(:witness(index)) and @behind.swap_remove(index) { @tick(:witness(index)) }
+      }
     } else {
       return none
     }
@@ -186,7 +190,12 @@ fn Stage.post(edit self, sender: Node, take messages: List<Message>) {
 
   for message in take messages {
     if message is :to_shopper(:shown(request, _)) { @put_off.swap_remove(request) }
-    if @reaches(sender, message.recipient()) { @in_flight.push_back(message) }
+    if @reaches(sender, message.recipient()) {
+      @in_flight.push_back(message)
+    } else if message is :to_witness(index, :release(_, updates))
+        and updates.any(update => @cluster.witnesses[index].holds(update)) {
+      @behind.add(index)
+    }
   }
 }
 

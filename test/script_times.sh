@@ -44,6 +44,8 @@ keeps_up "a crowd that's offline through a crash"
 { echo 'down backup 0'; repeat 30000 'Bob add & sled 1\ndown witness 1\nup witness 1'; } > sale.txt
 grep -v witness sale.txt > quick.txt
 keeps_up "a witness that keeps coming back"
+sed -i '1i cut Ann primary\nAnn clear 0\ncrash' sale.txt
+keeps_up "the same, while an offline shopper resends what's backed up"
 
 # Prints some lines of every kind, about three shoppers and their own carts.
 random_faults() {
