@@ -47,6 +47,12 @@ keeps_up "a witness that keeps coming back"
 sed -i '1i cut Ann primary\nAnn clear 0\ncrash' sale.txt
 keeps_up "the same, while an offline shopper resends what's backed up"
 
+{ printf 'down backup 0\ndown witness 0\n'; repeat 1000 'S& add & sled 1'; repeat 1500 crash; } > quick.txt
+for witness in 1 2; do
+  sed "s/witness 0/witness $witness/" quick.txt > sale.txt
+  keeps_up "many crashes while witness $witness is down"
+done
+
 # Prints some lines of every kind, about three shoppers and their own carts.
 random_faults() {
   awk -v seed="$1" '
