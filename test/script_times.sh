@@ -84,3 +84,16 @@ for seed in $(seq 20); do
   { random_faults "$seed"; cat quick.txt; } > sale.txt
   keeps_up "a long outage after the faults of seed $seed"
 done
+
+# Whichever nodes are down, a few updates that wait through many crashes take no longer than many
+# that wait through a few.
+for seed in $(seq 9); do
+  {
+    random_faults "$seed"
+    echo "down backup $((seed % 3))"
+    echo "down witness $((seed / 3 % 3))"
+  } > faults.txt
+  { cat faults.txt; repeat 400 'T& add & sled 1'; repeat 500 crash; } > quick.txt
+  { cat faults.txt; repeat 20 'T& add & sled 1'; repeat 10000 crash; } > sale.txt
+  keeps_up "many crashes after the faults of seed $seed"
+done
