@@ -1,5 +1,6 @@
 // A shopper's client makes one request at a time, and decides when it counts as acknowledged.
 import ./cart { CartId, Change, RequestId, Update }
+import ./epochs { Epochs }
 import ./ledger { Snapshot }
 import ./messages { Epoch, Message, Read, ToShopper }
 
@@ -37,8 +38,8 @@ pub type Task = idle | updating(Attempt) | reading(Read)
 // a crash may arrive after a newer one.
 pub data Attempt {
   update: Update,
-  executed_in: List<Epoch> = [],
-  stored_in: List<List<Epoch>>,  // One for each witness.
+  executed_in: Epochs = Epochs(),
+  stored_in: List<Epochs>,  // One for each witness.
   has_conflicted: Bool = false,
 }
 
@@ -128,7 +129,7 @@ pub fn Shopper.begin(edit self, wish: Wish) -> List<Message> {
   @task = match wish {
     :change(cart, change) => :updating(Attempt {
       update: Update { id, cart, change },
-      stored_in: List.filled(@witness_count, []),
+      stored_in: List.filled(@witness_count, Epochs()),
     })
     :look(cart) => :reading(Read { id, cart })
   }
@@ -243,7 +244,7 @@ pub fn Shopper.forget_stored(edit self, update: Update, witness: Size) {
   }
 
   if edit @task is :updating(attempt) and attempt.update == update {
-    attempt.stored_in[witness].clear()
+    attempt.stored_in[witness] = Epochs()
   }
 }
 
@@ -265,8 +266,8 @@ pub fn Shopper.requests(self) -> List<Message> {
 fn Attempt.hear(edit self, message: ToShopper) -> Outcome? {
   // An update is acknowledged early only when every witness has said that it stored it.
   claim if result is some(:acknowledged(update, :fast)) {
-    update == @update and any epoch in @executed_in {
-      every stored in @stored_in { stored.has(epoch) }
+    update == @update and any epoch: Epoch {
+      @executed_in.has(epoch) and every stored in @stored_in { stored.has(epoch) }
     }
   }
 
@@ -279,19 +280,24 @@ fn Attempt.hear(edit self, message: ToShopper) -> Outcome? {
   }
 
   match message {
-    :stored(update, epoch, witness) if update == @update => @stored_in[witness].push_unique(epoch)
-    :executed(update, epoch) if update == @update => @executed_in.push_unique(epoch)
+    :stored(update, epoch, witness) if update == @update => @stored_in[witness].add(epoch)
+    :executed(update, epoch) if update == @update => @executed_in.add(epoch)
     :conflicted(update) if update == @update => @has_conflicted = true
     :backed_up(update) if update == @update =>
       return :acknowledged(update, if @has_conflicted { :conflict } else { :fallback })
     else => return none
   }
 
-  if @is_witnessed() { :acknowledged(@update, :fast) } else { none }
+  // An answer can only complete its own epoch.
+  if message is :stored(_, epoch, _) | :executed(_, epoch) and @is_witnessed_in(epoch) {
+    return :acknowledged(@update, :fast)
+  }
+
+  none
 }
 
 // The epochs have to agree. A dead primary's answer, with witnesses that stored the update after
 // the replay, would acknowledge an update that the replacement has never seen.
-fn Attempt.is_witnessed(self) -> Bool {
-  @executed_in.any(epoch => @stored_in.all(stored => stored.has(epoch)))
+fn Attempt.is_witnessed_in(self, epoch: Epoch) -> Bool {
+  @executed_in.has(epoch) and @stored_in.all(stored => stored.has(epoch))
 }
