@@ -175,8 +175,8 @@ fn Stage.can_primary_advance(self) -> Bool {
     // Ticks take a replacement round the witnesses, so one while all are down would move its start.
     :freezing(_) => @cluster.witnesses.any(witness => @is_up(:witness(witness.index)))
     :serving(_) => @cluster.backups.any(
-      backup => @is_up(:backup(backup.index))
-        and primary.copied[backup.index] < primary.ledger.log.size
+      backup => primary.copied[backup.index] < primary.ledger.log.size
+        and @is_up(:backup(backup.index))
     )
   }
 }
