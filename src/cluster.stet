@@ -166,11 +166,12 @@ pub fn Cluster.resend(self, shopper: Size) -> List<Message> {
   @shoppers[shopper].requests()
 }
 
-// Releases this update at every witness again if it's backed up, without waiting to be asked.
+// Releases this update at every witness again, without waiting to be asked.
 pub fn Cluster.repeat_release(self, update: Update) -> List<Message> {
+  proved require @primary.is_backed_up(update)
   claim every message in result { @admits(message) }
 
-  if @primary.is_backed_up(update) { @primary.releases([update]) } else { [] }
+  @primary.releases([update])
 }
 
 pub fn Cluster.deliver(edit self, message: Message) -> Reaction {

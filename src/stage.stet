@@ -111,7 +111,8 @@ pub fn Stage.send(edit self, shopper: Size, wish: Wish) {
   @post(:shopper(shopper), @cluster.resend(shopper))
 
   // The witnesses will store an update again, though they have had its release, so another follows.
-  if @cluster.shoppers[shopper].task is :updating(attempt) {
+  if @cluster.shoppers[shopper].task is :updating(attempt)
+      and @cluster.primary.is_backed_up(attempt.update) {
     @post(:primary, @cluster.repeat_release(attempt.update))
   }
 
