@@ -637,6 +637,118 @@ test "each read of a busy cart shows it as it stood when the read was first sent
   })
 }
 
+test "an offline shopper's backed-up update doesn't block its cart" with scenarios {
+  source = """
+    down backup 0
+    cut Ann witness 0
+    Ann add 0 sled 1
+    cut Ann primary
+    up backup 0
+    down backup 0
+    Bob add 1 sled 1
+    Bob add 2 sled 1
+    Bob add 0 cocoa 1
+    crash
+
+    """
+  expected = """
+    3: Ann add 0 sled 1: waits
+    7: Bob add 1 sled 1: fast
+    8: Bob add 2 sled 1: fast
+    9: Bob add 0 cocoa 1: fast
+    10: The replacement froze witness 1, found 3 updates there, and recovered 0 carts.
+    end: Ann add 0 sled 1: slow, after a conflict
+
+    Final carts
+      cart 0: cocoa x1, sled x1
+      cart 1: sled x1
+      cart 2: sled x1
+
+    {verdict}
+
+    """
+  with_tool(() => {
+    expect rehearse(source, "--list-carts") == CommandResult { stdout: expected }
+  })
+}
+
+test "offline shoppers' updates block their carts only until a crash recovers them" with scenarios {
+  source = """
+    cut S1 primary
+    S1 add 1 sled 1
+    cut S2 primary
+    S2 add 2 sled 1
+    crash
+    cut S3 primary
+    S3 add 3 sled 1
+    cut S4 primary
+    S4 add 4 sled 1
+    Bob add 1 cocoa 1
+    Bob add 4 cocoa 1
+
+    """
+  expected = """
+    2: S1 add 1 sled 1: waits
+    4: S2 add 2 sled 1: waits
+    5: The replacement froze witness 1, found 2 updates there, and recovered 2 carts.
+      cart 1 (add sled x1): sled x1
+      cart 2 (add sled x1): sled x1
+    7: S3 add 3 sled 1: waits
+    9: S4 add 4 sled 1: waits
+    10: Bob add 1 cocoa 1: fast
+    11: Bob add 4 cocoa 1: slow, after a conflict
+    end: S1 add 1 sled 1: slow, after a missing answer
+    end: S2 add 2 sled 1: slow, after a missing answer
+    end: S3 add 3 sled 1: fast
+    end: S4 add 4 sled 1: fast
+
+    Final carts
+      cart 1: cocoa x1, sled x1
+      cart 2: sled x1
+      cart 3: sled x1
+      cart 4: cocoa x1, sled x1
+
+    {verdict}
+
+    """
+  with_tool(() => {
+    expect rehearse(source, "--list-carts") == CommandResult { stdout: expected }
+  })
+}
+
+test "updates that wait for a witness through several crashes still end fast" with scenarios {
+  source = """
+    down backup 0
+    down witness 2
+    S1 add 1 sled 1
+    S2 add 2 sled 1
+    crash
+    crash
+    crash
+    up witness 2
+
+    """
+  expected = """
+    3: S1 add 1 sled 1: waits
+    4: S2 add 2 sled 1: waits
+    5: The replacement froze witness 1, found 2 updates there, and recovered 0 carts.
+    6: The replacement froze witness 0, found 2 updates there, and recovered 0 carts.
+    7: The replacement froze witness 0, found 2 updates there, and recovered 0 carts.
+    8: S1 add 1 sled 1: fast
+    8: S2 add 2 sled 1: fast
+
+    Final carts
+      cart 1: sled x1
+      cart 2: sled x1
+
+    {verdict}
+
+    """
+  with_tool(() => {
+    expect rehearse(source, "--list-carts") == CommandResult { stdout: expected }
+  })
+}
+
 const readme: Str = embed "../README.md"
 
 // The README's indented block that follows these words.
