@@ -1,8 +1,7 @@
 # Notes
 
 ## Open questions
-- **Should `free` drop an update that's acknowledged but not backed up?** The ticket has every witness that's up drop its update. But a crash could then lose this one, against rule 2. So the witnesses keep it, and aren't counted: the story may say `freed at 0 witnesses` of a cart that's still blocked.
-- **May `free` reach a shopper who's offline?** Ann may have heard from every witness before they dropped her update. If those answers still counted, the primary's alone would acknowledge it early, and a crash could lose it. So she forgets them, even across a cut. `free` also sees whether she's been acknowledged, and what the backups have, even those that are down. A rehearsal can do all that, but real servers would need more protocol.
+None.
 
 ## Rules that must always hold
 The first seven hold of a rush and of a script alike, and both get the same audit.
@@ -44,9 +43,12 @@ The first seven hold of a rush and of a script alike, and both get the same audi
 - A value outside its option's range, such as `--shoppers 0`, is a bad option beside `--script` too. `--loss 100` is allowed there, since it's only refused because a rush would never end.
 - Lines end with LF or CR LF, and a byte-order mark at the start is skipped. A `#` starts a comment even inside a word, and a comment needn't be UTF-8.
 - A number may have leading zeros, which the story repeats as written in a request, and leaves out of a freed cart. `Ann` and `ANN` are different shoppers.
+- A cut or a join may name a shopper who makes no request.
 - A request begins when it's first sent, which is after its own line if its shopper has an earlier one unanswered.
 - A message to a node that's down, or across a cut, is lost for good. A read that waited shows the cart as it stood when the serving primary first got it.
 - A waiting read whose answer was lost across a cut is treated as first sent after the join. So it shows the cart as it stands then, and waits until that's backed up.
 - A recovered cart isn't marked "acknowledged early" if the acknowledgment follows the recovery, even in the same line.
 - `free` has each witness that's up drop its update of that cart, unless the update is acknowledged and some backup lacks it. A witness that's down is left as it is, also when it comes back.
+- A witness that keeps an acknowledged update isn't counted, and the entry doesn't say why. So the story may say `freed at 0 witnesses` of a cart that's still blocked.
+- `free` sees every node, even one that's down, and reaches a shopper across a cut: she forgets the answer of each witness that dropped her update.
 - A dropped update's request stays open, and is resent as usual. It can still end fast, but only once each witness that dropped it has stored it again.

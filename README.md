@@ -34,8 +34,8 @@ just after the replay.
 
 `--seed` picks another rush, and `--list-carts` adds the final carts. `--loss`, `--repeats` and
 `--delays` set the network's faults, which are 1% each by default. `--help` lists the rest. The exit
-code is 1 if the audit fails, and 2 for a bad option. A million updates take about 5 seconds and
-650 MB. The log is never compacted, and each recovery copies all of it several times for each
+code is 1 if the audit fails, and 2 for a bad option. A million updates take about 4 seconds and
+550 MB. The log is never compacted, and each recovery copies all of it several times for each
 backup. Nothing limits memory: a rush that outgrows it exits with 102 if an allocation is refused,
 but the system may kill it first.
 
@@ -83,6 +83,10 @@ NAME is an ASCII capital, then any ASCII letters or digits. CART is 0 to 9999999
 `#` starts a comment. A carriage return that isn't directly followed by LF makes its line bad, even in
 a comment or at the file's end. A bad line or an unreadable file exits with 2, before any story.
 
+**Check how you spell names.** A misspelt name is another shopper, and a cut or a join may name one
+who makes no request. So `cut Anne primary` leaves Ann connected, and the rehearsal may pass without
+the fault that you meant.
+
 After each line the servers finish all they can. Then each shopper's earliest unanswered request is
 sent or resent, in line order, and such rounds repeat until one ends no request. After the Kth crash,
 the replacement takes the log of the lowest backup that's up, and freezes the first witness that's
@@ -95,10 +99,22 @@ an update. The request stays open and is resent as usual, so it may be parked ag
 still end fast, once those witnesses have stored it again. An acknowledged update stays parked, and
 isn't counted, until every backup has it, since a crash could otherwise lose it.
 
-A million lines without faults take about 4 seconds and 1.3 GB, or 1.9 GB if each has its own
-shopper. A long outage takes time in proportion to its square, since all that waits is sent again and
-again. With a backup down, 15,000 waiting shoppers take about a minute, and so do 200,000 fast
-updates.
+**A rehearsal that passes doesn't show that freeing a real cart is safe.** Here `free` sees every
+node, even one that's down, and reaches a shopper across a cut. Real servers can do neither.
+
+A long outage takes time in proportion to its square, since what waits is sent again after each line,
+and a backup that's down is sent all that it lacks.
+
+| Script | Time | Memory |
+|-|-:|-:|
+| A million updates without faults | 4 s | 1.4 GB |
+| The same, each by its own shopper | 4 s | 1.9 GB |
+| With a backup down, 50,000 fast updates, even if another shopper is offline | 1 s | 110 MB |
+| With a backup down, 200,000 fast updates | 20 s | 390 MB |
+| With a backup down, 8,000 shoppers who take turns to update and read one cart | 7 s | 20 MB |
+| With a backup down, 15,000 shoppers who update one cart | 50 s | 40 MB |
+| 4,000 shoppers who update while cut from the primary, with or without a crash | 6 s | 13 MB |
+| With a backup and any one witness down, 1,000 updates that wait through 1,500 crashes | 1 s | 13 MB |
 
 ## How it works
 - A [shopper](src/shopper.stet) sends each update to the primary and every witness. It's acknowledged
@@ -181,3 +197,6 @@ order written.
   a recovered cart is listed under, and whether it's marked "acknowledged early".
 - Every script ends. Its rounds, its choice of backup and witness, what it frees and its story agree
   with a [slow model](src/model.tests), on generated scripts.
+- A script that's accepted hides no line behind a carriage return.
+- The replies that a script's primary puts off grow no faster than its requests. Offline shoppers and
+  repeated crashes don't stall a script, which is [timed](test/script_times.sh) on the built program.
