@@ -42,7 +42,8 @@ fn check_story(lines: [Line], story: [Scene]) {
   var answered = List<Errand>()
   for answer in story.flat_map(scene => scene.answers) {
     errand = answer.errand
-    if answer.outcome.request().shopper != errand.shopper or answer.outcome.wish() != errand.wish {
+    if answer.outcome.request_id().shopper != errand.shopper
+        or answer.outcome.wish() != errand.wish {
       fail Violation.unasked
     }
 
@@ -72,15 +73,15 @@ fn check_history(history: [Event], log: [Update]) {
         open[shopper] = OpenRequest { wish, floor }
       }
       :ended(outcome, _) => {
-        asked = open.swap_remove(outcome.request().shopper) else fail Violation.unasked
+        asked = open.swap_remove(outcome.request_id().shopper) else fail Violation.unasked
         if outcome.wish() != asked.wish { fail Violation.unasked }
 
         (cart, version) = match outcome {
           :acknowledged(update, _) =>
             (update.cart, unclaimed.swap_remove(update) else fail Violation.lost)
-          :seen(request, snapshot) => {
-            if not has_survived(snapshot, request.cart, log, contents) { fail Violation.misread }
-            (request.cart, snapshot.version)
+          :seen(read, snapshot) => {
+            if not has_survived(snapshot, read.cart, log, contents) { fail Violation.misread }
+            (read.cart, snapshot.version)
           }
         }
 

@@ -14,8 +14,8 @@ fn done(update: Update) -> List<Event> { [sent(update), acknowledged(update)] }
 fn saw_scarves(count: u8, version: Version) -> List<Event> {
   var contents = Contents {}
   contents.apply(:add(:scarf, count))
-  request = Read { id: RequestId { shopper: 9, number: 0 }, cart: scarf.cart }
-  [:began(9, :look(scarf.cart)), :ended(:seen(request, Snapshot { contents, version }), 1ms)]
+  read = Read { id: RequestId { shopper: 9, number: 0 }, cart: scarf.cart }
+  [:began(9, :look(scarf.cart)), :ended(:seen(read, Snapshot { contents, version }), 1ms)]
 }
 
 test "it notices a lost, repeated or invented update" {

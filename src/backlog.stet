@@ -14,7 +14,7 @@ pub type Backlog {
 }
   // An answer is to its request's shopper, with the cart and the change that were asked for.
   claim every answer in @answers {
-    answer.outcome.request().shopper == answer.errand.shopper
+    answer.outcome.request_id().shopper == answer.errand.shopper
       and answer.outcome.wish() == answer.errand.wish
   }
   claim every shopper, queue in @queues {
@@ -48,12 +48,12 @@ pub fn Backlog.add(edit self, errand: Errand) {
 }
 
 pub fn Backlog.answer(edit self, outcome: Outcome) {
-  proved require @is_next(outcome.request().shopper, outcome.wish())
+  proved require @is_next(outcome.request_id().shopper, outcome.wish())
   claim every other, queue in old @queues {
-    other == outcome.request().shopper or identical(@queues[other], queue)
+    other == outcome.request_id().shopper or identical(@queues[other], queue)
   }
 
-  shopper = outcome.request().shopper
+  shopper = outcome.request_id().shopper
   errand = @queues[shopper].pop_front() else panic("a request ends only once")
   _ = @fronts.remove(errand.line)
   if @queues[shopper].first() is some(next) { _ = @fronts.put(next.line, shopper) }

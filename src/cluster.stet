@@ -163,7 +163,7 @@ pub fn Cluster.begin(edit self, shopper: Size, wish: Wish) -> List<Message> {
 pub fn Cluster.resend(self, shopper: Size) -> List<Message> {
   claim every message in result { @admits(message) }
 
-  @shoppers[shopper].requests()
+  @shoppers[shopper].request_messages()
 }
 
 // Releases this update at every witness again, without waiting to be asked.
@@ -200,13 +200,11 @@ pub fn Cluster.deliver(edit self, message: Message) -> Reaction {
   }
 
   // A read shows a cart that is made of backed-up updates alone.
-  claim if result.outcome is some(:seen(request, snapshot)) {
-    snapshot.is_from(@durable, request.cart)
-  }
+  claim if result.outcome is some(:seen(read, snapshot)) { snapshot.is_from(@durable, read.cart) }
 
   // Those include each update of the cart that was acknowledged before the read began.
-  claim if result.outcome is some(:seen(request, snapshot)) {
-    @history.is_fresh(request, snapshot, @durable)
+  claim if result.outcome is some(:seen(read, snapshot)) {
+    @history.is_fresh(read, snapshot, @durable)
   }
 
   // A recovery lists just the updates that its witness really holds and the backup's log lacked.
@@ -343,7 +341,7 @@ fn Cluster.deliver_to_backup(edit self, index: Size, body: ToBackup) -> List<Mes
 fn Cluster.deliver_to_shopper(edit self, body: ToShopper) -> Outcome? {
   proved require @admits(:to_shopper(body))
 
-  index = body.request().shopper
+  index = body.request_id().shopper
   outcome = @shoppers[index].receive(body)
   if outcome is some(:acknowledged(update, route)) {
     proof safety.acknowledgment_is_kept(

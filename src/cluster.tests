@@ -50,15 +50,15 @@ fn Adversary.earlier_updates(self, index: Size, cart_id: Size) -> List<Update> {
 }
 
 fn Adversary.check_outcome(self, outcome: Outcome) {
-  expect outcome.wish() == @wishes[outcome.request().shopper]
+  expect outcome.wish() == @wishes[outcome.request_id().shopper]
   match outcome {
     :acknowledged(update, :fast) =>
       expect @cluster.witnesses.all(each => @stored.has((each.index, update)))
     :acknowledged(update, _) => expect @cluster.backups.all(each => each.log.has(update))
-    :seen(request, snapshot) => for each in @cluster.backups {
-      shown = each.log[..snapshot.version].filter(update => update.cart == request.cart)
-      expect @earlier_updates(request.id.shopper, request.cart).all(update => shown.has(update))
-      expect snapshot.contents.quantity(:scarf) == scarves_in(request.cart, shown)
+    :seen(read, snapshot) => for each in @cluster.backups {
+      shown = each.log[..snapshot.version].filter(update => update.cart == read.cart)
+      expect @earlier_updates(read.id.shopper, read.cart).all(update => shown.has(update))
+      expect snapshot.contents.quantity(:scarf) == scarves_in(read.cart, shown)
     }
   }
 }
@@ -197,8 +197,8 @@ test "once the faults stop, every request ends and every cart is fast again" (
 fn Adversary.recover(edit self) {
   @cluster.crash_primary()
   while @cluster.primary.phase is not :serving(_) {
-    for request in @cluster.tick(:primary) {
-      for reply in @cluster.deliver(request).sent { @deliver(reply) }
+    for message in @cluster.tick(:primary) {
+      for reply in @cluster.deliver(message).sent { @deliver(reply) }
     }
   }
 }

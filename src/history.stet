@@ -49,10 +49,10 @@ pub spec fn History.is_in_order(self, log: [Update]) -> Bool {
   every at, update in log { @is_ready_for(log[..at], update.id, update.cart) }
 }
 
-pub spec fn History.is_fresh(self, look: Read, snapshot: Snapshot, log: [Update]) -> Bool {
-  @has(Request.of_read(look))
+pub spec fn History.is_fresh(self, read: Read, snapshot: Snapshot, log: [Update]) -> Bool {
+  @has(Request.of_read(read))
     and snapshot.version <= log.size
-    and @is_ready_for(log[..snapshot.version], look.id, look.cart)
+    and @is_ready_for(log[..snapshot.version], read.id, read.cart)
 }
 
 pub spec fn History.allows(self, log: [Update]) -> Bool {
@@ -67,10 +67,10 @@ pub spec fn History.explains(self, servers: Servers) -> Bool {
       @logs.get(backup.epoch) is some(log) and backup.log.is_prefix_of(log)
     }
     and every witness in servers.witnesses { @has_all(witness.held.values()) }
-    and every look: Read {
+    and every read: Read {
       every snapshot: Snapshot {
-        if servers.primary.owes(:shown(look, snapshot)) {
-          @is_fresh(look, snapshot, servers.primary.ledger.log)
+        if servers.primary.owes(:shown(read, snapshot)) {
+          @is_fresh(read, snapshot, servers.primary.ledger.log)
         }
       }
     }
@@ -90,8 +90,8 @@ pub spec fn History.admits(self, message: Message, durable: [Update]) -> Bool {
     :to_backup(_, :append(epoch, from, updates)) => @logs.get(epoch) is some(log)
       and from + updates.size <= log.size
       and updates == log[from..from + updates.size]
-    :to_primary(:show(look)) => @has(Request.of_read(look))
-    :to_shopper(:shown(look, snapshot)) => @is_fresh(look, snapshot, durable)
+    :to_primary(:show(read)) => @has(Request.of_read(read))
+    :to_shopper(:shown(read, snapshot)) => @is_fresh(read, snapshot, durable)
     else => true
   }
 }

@@ -50,14 +50,14 @@ pub fn Message.recipient(self) -> Node {
     :to_primary(_) => :primary
     :to_witness(index, _) => :witness(index)
     :to_backup(index, _) => :backup(index)
-    :to_shopper(body) => :shopper(body.request().shopper)
+    :to_shopper(body) => :shopper(body.request_id().shopper)
   }
 }
 
-pub fn ToShopper.request(self) -> RequestId {
+pub fn ToShopper.request_id(self) -> RequestId {
   match self {
     :stored(update, _, _) | :conflicted(update) | :executed(update, _) | :backed_up(update) =>
       update.id
-    :shown(request, _) => request.id
+    :shown(read, _) => read.id
   }
 }

@@ -52,7 +52,7 @@ pub type Primary {
 pub spec fn rests_on(reply: ToShopper, log: [Update], version: Int) -> Bool {
   0 <= version <= log.size and match reply {
     :backed_up(update) => log[..version].has(update)
-    :shown(request, snapshot) => snapshot.version <= version and snapshot.is_from(log, request.cart)
+    :shown(read, snapshot) => snapshot.version <= version and snapshot.is_from(log, read.cart)
     else => false
   }
 }
@@ -132,13 +132,13 @@ pub spec fn Primary.owes(self, reply: ToShopper) -> Bool {
 
 // A read's answer, whether it's sent or put off, is the cart as it stood when the read arrived.
 pub spec fn Primary.may_show(self, next: Primary, message: ToPrimary, sent: [Message]) -> Bool {
-  every request: Read {
+  every read: Read {
     every snapshot: Snapshot {
-      reply = ToShopper.shown(request, snapshot)
+      reply = ToShopper.shown(read, snapshot)
       if (next.owes(reply) or sent.has(:to_shopper(reply))) and not @owes(reply) {
         @phase is :serving(_)
-          and message == :show(request)
-          and snapshot.is_latest(@ledger.log, request.cart)
+          and message == :show(read)
+          and snapshot.is_latest(@ledger.log, read.cart)
       }
     }
   }
@@ -202,9 +202,9 @@ pub fn Primary.receive(edit self, message: ToPrimary) -> List<Message> {
     result.has(:to_shopper(:executed(update, @epoch))) == (old self).has_backed_up(update.cart)
   }
 
-  claim if old @phase is :serving(_) and message is :show(request) {
-    reply = ToShopper.shown(request, @ledger.snapshot(request.cart))
-    if @has_backed_up(request.cart) {
+  claim if old @phase is :serving(_) and message is :show(read) {
+    reply = ToShopper.shown(read, @ledger.snapshot(read.cart))
+    if @has_backed_up(read.cart) {
       result == [:to_shopper(reply)]
     } else {
       result.is_empty() and @owes(reply)
@@ -291,7 +291,7 @@ fn Primary.serve(edit self, message: ToPrimary) -> List<Message> {
 
   match message {
     :execute(update) => @execute(update)
-    :show(request) => @show(request)
+    :show(read) => @show(read)
     :copied(epoch, backup, version) if epoch == @epoch => @confirm(backup, version)
     :still_holding(witness, updates) => @release_again(witness, updates)
     :copied(_, _, _) | :fetched(_, _) | :frozen(_, _, _) => []
@@ -325,16 +325,14 @@ fn Primary.execute(edit self, update: Update) -> List<Message> {
 }
 
 // The answer is fixed now, so that a stream of later updates can't keep a read waiting.
-fn Primary.show(edit self, request: Read) -> List<Message> {
+fn Primary.show(edit self, read: Read) -> List<Message> {
   proved require @phase is :serving(_)
 
   // A read that touches an update which isn't backed up gets no answer yet.
-  claim if @ledger.log[@backed_up..].any(update => update.cart == request.cart) {
-    result.is_empty()
-  }
+  claim if @ledger.log[@backed_up..].any(update => update.cart == read.cart) { result.is_empty() }
 
-  snapshot = @ledger.snapshot(request.cart)
-  reply = ToShopper.shown(request, snapshot)
+  snapshot = @ledger.snapshot(read.cart)
+  reply = ToShopper.shown(read, snapshot)
   if snapshot.version <= @backed_up { return [:to_shopper(reply)] }
   @waiting.push(Waiting { version: snapshot.version, reply })
   []

@@ -1,7 +1,7 @@
 import ./cart { RequestId }
 import ./samples { cleared, scarf, sled }
 
-const look = Read { id: RequestId { shopper: 3, number: 0 }, cart: scarf.cart }
+const read = Read { id: RequestId { shopper: 3, number: 0 }, cart: scarf.cart }
 
 // A primary with one witness and two backups, none of which has these updates yet.
 fn having_executed(updates: [Update]) -> Primary {
@@ -55,7 +55,7 @@ test "each backup is sent what it hasn't confirmed" {
 
 test "a read waits for the update that it touches, and not for later ones" {
   var primary = having_executed([scarf])
-  expect primary.receive(:show(look)) == []
+  expect primary.receive(:show(read)) == []
   _ = primary.receive(:execute(cleared))
   expect primary.back_up(1)[1] is :to_shopper(:shown(_, snapshot))
     and "{snapshot.contents}" == "scarf x1"
@@ -63,7 +63,7 @@ test "a read waits for the update that it touches, and not for later ones" {
 
 test "a read doesn't wait for other carts" {
   var primary = having_executed([sled])
-  expect primary.receive(:show(look)) == [:to_shopper(:shown(look, ledger.Snapshot {}))]
+  expect primary.receive(:show(read)) == [:to_shopper(:shown(read, ledger.Snapshot {}))]
 }
 
 test "a witness that missed a release gets another, of only what's backed up" {
@@ -94,7 +94,7 @@ test "a replacement replays only what the backup lacks" {
 
 test "a replacement serves nobody, and releases nothing, until it has replayed" {
   var primary = having_fetched([])
-  message: ToPrimary = each(:execute(scarf), :show(look), :still_holding(0, [scarf]))
+  message: ToPrimary = each(:execute(scarf), :show(read), :still_holding(0, [scarf]))
   expect primary.receive(message) == []
   expect primary.ledger.log == [] and primary.waiting == []
 }
@@ -116,7 +116,7 @@ test "a replacement ignores answers that were meant for an earlier primary" {
 test "a read of a replayed update waits until it's backed up" {
   var primary = having_fetched([])
   _ = primary.receive(:frozen(1, 0, [scarf]))
-  expect primary.receive(:show(look)) == []
+  expect primary.receive(:show(read)) == []
   expect primary.back_up(1)[0] is :to_shopper(:shown(_, _))
 }
 

@@ -175,8 +175,8 @@ fn Rush.run_tick(edit self) {
   @simulation.tick()
   deadline = @simulation.now() + tick_length
   while @simulation.next_outcome(deadline) is some(outcome) {
-    began =
-      @waiting_since.swap_remove(outcome.request().shopper) else panic("a request ends only once")
+    began = @waiting_since.swap_remove(outcome.request_id().shopper)
+      else panic("a request ends only once")
     @history.push(:ended(outcome, @simulation.now() - began))
   }
 }

@@ -134,7 +134,7 @@ pub spec fn Servers.admits_to_shopper(self, message: ToShopper) -> Bool {
     :executed(update, epoch) =>
       @is_past_recovery(epoch) and (epoch < @primary.epoch or log.has(update))
     :backed_up(update) => @durable.has(update)
-    :shown(request, snapshot) => snapshot.is_from(@durable, request.cart)
+    :shown(read, snapshot) => snapshot.is_from(@durable, read.cart)
     :conflicted(_) => true
   }
 }

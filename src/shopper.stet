@@ -21,14 +21,14 @@ pub spec fn Request.of_update(update: Update) -> Request {
   Request { id: update.id, wish: :change(update.cart, update.change) }
 }
 
-pub spec fn Request.of_read(look: Read) -> Request {
-  Request { id: look.id, wish: :look(look.cart) }
+pub spec fn Request.of_read(read: Read) -> Request {
+  Request { id: read.id, wish: :look(read.cart) }
 }
 
 pub spec fn Request.of_outcome(outcome: Outcome) -> Request {
   match outcome {
     :acknowledged(update, _) => Request.of_update(update)
-    :seen(look, _) => Request.of_read(look)
+    :seen(read, _) => Request.of_read(read)
   }
 }
 
@@ -50,10 +50,10 @@ pub type Route =
 
 pub type Outcome = acknowledged(Update, Route) | seen(Read, Snapshot)
 
-pub fn Outcome.request(self) -> RequestId {
+pub fn Outcome.request_id(self) -> RequestId {
   match self {
     :acknowledged(update, _) => update.id
-    :seen(request, _) => request.id
+    :seen(read, _) => read.id
   }
 }
 
@@ -61,7 +61,7 @@ pub fn Outcome.request(self) -> RequestId {
 pub fn Outcome.wish(self) -> Wish {
   match self {
     :acknowledged(update, _) => :change(update.cart, update.change)
-    :seen(request, _) => :look(request.cart)
+    :seen(read, _) => :look(read.cart)
   }
 }
 
@@ -88,7 +88,7 @@ pub spec fn Shopper.open_request(self) -> Request? {
   match @task {
     :idle => none
     :updating(attempt) => Request.of_update(attempt.update)
-    :reading(look) => Request.of_read(look)
+    :reading(read) => Request.of_read(read)
   }
 }
 
@@ -97,7 +97,7 @@ pub spec fn Shopper.may_send(self, message: Message) -> Bool {
   match message {
     :to_primary(:execute(update)) | :to_witness(_, :store(update)) =>
       @open_request() == Request.of_update(update)
-    :to_primary(:show(look)) => @open_request() == Request.of_read(look)
+    :to_primary(:show(read)) => @open_request() == Request.of_read(read)
     else => false
   }
 }
@@ -106,7 +106,7 @@ pub spec fn Shopper.may_send(self, message: Message) -> Bool {
 pub spec fn Shopper.asks_everyone(self, sent: [Message]) -> Bool {
   match @task {
     :idle => true
-    :reading(look) => sent.has(:to_primary(:show(look)))
+    :reading(read) => sent.has(:to_primary(:show(read)))
     :updating(attempt) => sent.has(:to_primary(:execute(attempt.update)))
       and every witness in 0..@witness_count {
         sent.has(:to_witness(witness, :store(attempt.update)))
@@ -134,7 +134,7 @@ pub fn Shopper.begin(edit self, wish: Wish) -> List<Message> {
     :look(cart) => :reading(Read { id, cart })
   }
 
-  @requests()
+  @request_messages()
 }
 
 pub fn Shopper.tick(edit self) -> List<Message> {
@@ -146,7 +146,7 @@ pub fn Shopper.tick(edit self) -> List<Message> {
   claim if @ticks_waited % ticks_per_retry == 0 { @asks_everyone(result) }
 
   @ticks_waited += 1
-  if @ticks_waited % ticks_per_retry == 0 { @requests() } else { [] }
+  if @ticks_waited % ticks_per_retry == 0 { @request_messages() } else { [] }
 }
 
 pub spec fn Shopper.has_heard(self, answer: ToShopper) -> Bool {
@@ -177,7 +177,7 @@ pub spec fn Shopper.may_conclude(self, latest: ToShopper, outcome: Outcome) -> B
   match outcome {
     :acknowledged(update, :fast) => any epoch: Epoch { @has_every_answer(latest, update, epoch) }
     :acknowledged(update, _) => latest == :backed_up(update)
-    :seen(request, snapshot) => latest == :shown(request, snapshot)
+    :seen(read, snapshot) => latest == :shown(read, snapshot)
   }
 }
 
@@ -207,7 +207,7 @@ pub fn Shopper.receive(edit self, message: ToShopper) -> Outcome? {
   // The primary's final answer always ends the request.
   claim match message {
     :backed_up(update) => @open_request() != Request.of_update(update)
-    :shown(look, _) => @open_request() != Request.of_read(look)
+    :shown(read, _) => @open_request() != Request.of_read(read)
     else => true
   }
 
@@ -220,8 +220,8 @@ pub fn Shopper.receive(edit self, message: ToShopper) -> Outcome? {
   outcome: Outcome? = match edit @task {
     :idle => none
     :updating(attempt) => attempt.hear(message)
-    :reading(request) => if message is :shown(answered, snapshot) and answered == request {
-      :seen(request, snapshot)
+    :reading(read) => if message is :shown(answered, snapshot) and answered == read {
+      :seen(read, snapshot)
     } else {
       none
     }
@@ -248,10 +248,10 @@ pub fn Shopper.forget_stored(edit self, update: Update, witness: Size) {
   }
 }
 
-pub fn Shopper.requests(self) -> List<Message> {
+pub fn Shopper.request_messages(self) -> List<Message> {
   match @task {
     :idle => []
-    :reading(request) => [:to_primary(:show(request))]
+    :reading(read) => [:to_primary(:show(read))]
     :updating(attempt) => {
       var sent = List.filled_by(
         @witness_count,

@@ -106,7 +106,7 @@ pub fn Stage.send(edit self, shopper: Size, wish: Wish) {
   }
 
   // The primary would keep one more answer for each change of the cart, and only one can count.
-  if @cluster.shoppers[shopper].task is :reading(request) and @put_off.has(request) { return }
+  if @cluster.shoppers[shopper].task is :reading(read) and @put_off.has(read) { return }
 
   @post(:shopper(shopper), @cluster.resend(shopper))
 
@@ -128,14 +128,14 @@ pub fn Stage.send(edit self, shopper: Size, wish: Wish) {
 pub fn Stage.next_outcome(edit self) -> Outcome? {
   // An outcome closes its shopper's open request, and nothing else changes one.
   claim if result is some(outcome) {
-    (old @cluster.shoppers).get(outcome.request().shopper) is some(shopper)
+    (old @cluster.shoppers).get(outcome.request_id().shopper) is some(shopper)
       and shopper.open_request() is some(open)
       and open.wish == outcome.wish()
   }
 
   claim @cluster.shoppers.size == old @cluster.shoppers.size
   claim every index, shopper in @cluster.shoppers {
-    if result is some(outcome) and outcome.request().shopper == index {
+    if result is some(outcome) and outcome.request_id().shopper == index {
       shopper.open_request() is none
     } else {
       shopper.open_request() == (old @cluster.shoppers)[index].open_request()
@@ -145,10 +145,10 @@ pub fn Stage.next_outcome(edit self) -> Outcome? {
   loop {
     if @in_flight.pop_front() is some(message) {
       reaction = @cluster.deliver(message)
-      if message is :to_primary(:show(request))
+      if message is :to_primary(:show(read))
           and reaction.sent.is_empty()
           and @cluster.primary.phase is :serving(_) {
-        @put_off.add(request)
+        @put_off.add(read)
       }
 
       @post(message.recipient(), reaction.sent)
@@ -190,7 +190,7 @@ fn Stage.post(edit self, sender: Node, take messages: List<Message>) {
   proved require every message in messages { @cluster.admits(message) }
 
   for message in take messages {
-    if message is :to_shopper(:shown(request, _)) { @put_off.swap_remove(request) }
+    if message is :to_shopper(:shown(read, _)) { @put_off.swap_remove(read) }
     if @reaches(sender, message.recipient()) {
       @in_flight.push_back(message)
     } else if message is :to_witness(index, :release(_, updates))

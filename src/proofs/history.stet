@@ -44,10 +44,10 @@ pub proof fn primary_step(
     every id: RequestId { now.precedes(earlier, id) == past.precedes(earlier, id) }
   }
 
-  prove every look: Read {
+  prove every read: Read {
     every snapshot: Snapshot {
-      if next.owes(:shown(look, snapshot)) or sent.has(:to_shopper(:shown(look, snapshot))) {
-        past.is_fresh(look, snapshot, next.ledger.log)
+      if next.owes(:shown(read, snapshot)) or sent.has(:to_shopper(:shown(read, snapshot))) {
+        past.is_fresh(read, snapshot, next.ledger.log)
       }
     }
   }
