@@ -7,7 +7,8 @@ import ./primary { Replay }
 import ./script { Errand, Line, LineNumber, Script }
 import ./stage { Stage }
 
-pub data Freed { cart: CartId, witness_count: Size }
+// `dropped_count` is how many witnesses dropped an update.
+pub data Freed { cart: CartId, dropped_count: Size }
 
 pub data Scene {
   line: LineNumber?,  // This is none for the end.
@@ -84,7 +85,7 @@ fn Rehearsal.play(edit self, line: Line) {
       @story.push(scene)
     }
     :free(number, cart) => {
-      freed = Freed { cart, witness_count: @stage.free(cart) }
+      freed = Freed { cart, dropped_count: @stage.free(cart) }
       scene = @play_out(number)
       @story.push(Scene { ..scene, freed })
     }

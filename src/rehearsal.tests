@@ -17,7 +17,7 @@ test "answers are told in line order, though a later one came first" {
   expect story[4..] == ["6: Ann read 1: empty", "6: Ann read 2: empty", "6: Bob read 1: empty"]
 }
 
-test "a request that's freed in a round is sent in that round, ahead of later lines" {
+test "a request whose turn comes in a round is sent in that round, ahead of later lines" {
   story = story_of([
     "cut Ann primary",
     "cut Bob primary",

@@ -18,7 +18,7 @@ pub fn story(scenes: [Scene]) -> Text {
   for scene in scenes {
     line = if scene.line is some(number) { "{number}" } else { "end" }
     if scene.freed is some(freed) {
-      witnesses = freed.witness_count.with_noun("witness", "witnesses")
+      witnesses = freed.dropped_count.with_noun("witness", "witnesses")
       text += "{line}: Cart {freed.cart} was freed at {witnesses}.\n"
     }
 

@@ -78,8 +78,8 @@ pub fn Rush.new(settings: Settings) -> Rush {
   Rush {
     settings,
     simulation: Simulation(cluster, faults, random.stream(settings.seed, 0)),
-    planned_crashes: plan_crashes(settings.crashes, requests, edit rng),
-    planned_outages: plan_crashes(settings.outages, requests, edit rng),
+    planned_crashes: plan_failures(settings.crashes, requests, edit rng),
+    planned_outages: plan_failures(settings.outages, requests, edit rng),
     rng,
     updates_left: settings.updates,
     reads_left: settings.reads,
@@ -137,12 +137,13 @@ fn random_change(edit rng: random.Rng) -> Change {
   }
 }
 
-// Picks when each crash is due, as the number of requests that are left. The soonest is last.
-fn plan_crashes(count: Size, requests: Int, edit rng: random.Rng) -> List<Int> {
+// Picks when each crash or outage is due, as the number of requests that are left. The soonest is
+// last.
+fn plan_failures(count: Size, requests: Int, edit rng: random.Rng) -> List<Int> {
   List.filled_by(count, _ => rng.between(0, requests)).sorted()
 }
 
-// A crash strikes a random few ticks after it's due, so that close ones can interrupt a recovery.
+// A failure strikes a random few ticks after it's due, so that close ones can interrupt a recovery.
 fn Rush.strikes(edit self, due: Int?) -> Bool {
   due is some(requests) and @requests_left() <= requests and @rng.chance(0.25)
 }
@@ -150,7 +151,7 @@ fn Rush.strikes(edit self, due: Int?) -> Bool {
 fn Rush.crash_primary_if_due(edit self) {
   if @simulation.is_up(:primary) and @strikes(@planned_crashes.last()) {
     @planned_crashes.pop()
-    @simulation.crash(:primary, failover_time)
+    @simulation.take_down(:primary, failover_time)
     @crashes.push(Crash { at: @simulation.now() })
   }
 }
@@ -166,7 +167,7 @@ fn Rush.start_outage_if_due(edit self) {
   if @simulation.is_up(node) {
     now = @simulation.now()
     @planned_outages.pop()
-    @simulation.crash(node, outage_time)
+    @simulation.take_down(node, outage_time)
     @outages.push(Outage { node, from: now, until: now + outage_time })
   }
 }

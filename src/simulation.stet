@@ -32,8 +32,9 @@ pub fn Simulation.begin(edit self, shopper: Size, wish: Wish) {
   @network.send(@cluster.begin(shopper, wish))
 }
 
-// After the downtime a primary's replacement starts, and any other node carries on where it was.
-pub fn Simulation.crash(edit self, node: Node, downtime: Duration) {
+// A primary crashes, and its replacement starts after the downtime. Any other node has an outage,
+// and then carries on where it was.
+pub fn Simulation.take_down(edit self, node: Node, downtime: Duration) {
   if node is :primary { @cluster.crash_primary() }
   @down_until[node] = @now() + downtime
 }

@@ -19,7 +19,7 @@ fn Simulation.run_until(edit self, deadline: Duration) -> List<Outcome> {
 
 test "with a backup down, an update takes one round trip, but a read of it waits" {
   var simulation = adding_scarf()
-  simulation.crash(:backup(1), 100ms)
+  simulation.take_down(:backup(1), 100ms)
   expect simulation.run_until(4ms) == [:acknowledged(scarf, :fast)]
 
   simulation.begin(1, :look(scarf.cart))
@@ -29,7 +29,7 @@ test "with a backup down, an update takes one round trip, but a read of it waits
 
 test "a conflict waits for every backup" {
   var simulation = adding_scarf()
-  simulation.crash(:backup(0), 100ms)
+  simulation.take_down(:backup(0), 100ms)
   _ = simulation.run_until(4ms)
   simulation.begin(1, :change(cleared.cart, cleared.change))
   expect simulation.run_until(100ms) == []
@@ -38,7 +38,7 @@ test "a conflict waits for every backup" {
 
 test "with a witness down, an update takes the slow path" {
   var simulation = adding_scarf()
-  simulation.crash(:witness(each(0..3)), 1s)
+  simulation.take_down(:witness(each(0..3)), 1s)
   expect simulation.run_until(12ms) == [:acknowledged(scarf, :fallback)]
 }
 
@@ -46,8 +46,8 @@ test "one witness and one backup are enough to recover" {
   var simulation = adding_scarf()
   expect simulation.next_outcome(4ms) == :acknowledged(scarf, :fast)
 
-  simulation.crash(:primary, 10ms)
-  for node in [Node.witness(1), :witness(2), :backup(0)] { simulation.crash(node, 1s) }
+  simulation.take_down(:primary, 10ms)
+  for node in [Node.witness(1), :witness(2), :backup(0)] { simulation.take_down(node, 1s) }
   _ = simulation.run_until(100ms)
   expect simulation.cluster.primary.phase is :serving(some(replay))
     and replay.witness == 0
@@ -56,8 +56,8 @@ test "one witness and one backup are enough to recover" {
 
 test "the first update after a recovery is fast, even with a backup down" {
   var simulation = Simulation(Cluster(3, 2, 1), Faults {}, random.new(1))
-  simulation.crash(:primary, 10ms)
-  if each(false, true) { simulation.crash(:backup(0), 1s) }
+  simulation.take_down(:primary, 10ms)
+  if each(false, true) { simulation.take_down(:backup(0), 1s) }
   _ = simulation.run_until(100ms)
 
   simulation.begin(0, :change(scarf.cart, scarf.change))

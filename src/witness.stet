@@ -81,7 +81,7 @@ pub fn Witness.receive(edit self, message: ToWitness) -> List<Message> {
       or ((old @held).get(update.cart) is some(other) and other != update)
   }
 
-  // Unless a later primary has been in touch, a release reopens it and frees those carts.
+  // Unless a later primary has been in touch, a release reopens it and drops those updates.
   claim if message is :release(epoch, updates) and epoch >= old @epoch {
     not @is_frozen and every update in updates { not @holds(update) }
   }

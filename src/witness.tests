@@ -14,7 +14,7 @@ test "it stores independent and repeated updates, and refuses a conflict" {
   expect witness.tick() == [:to_primary(:still_holding(2, [scarf, sled]))]
 }
 
-test "a release frees a cart only if it names the update that is held" {
+test "a release drops a cart's update only if it names the one that is held" {
   var witness = holding_scarf()
   _ = witness.receive(:release(0, [cleared]))
   expect witness.holds(scarf)
