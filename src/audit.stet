@@ -3,9 +3,9 @@ import ./cart { CartId, Contents, Update }
 import ./cluster { Cluster }
 import ./ledger { Snapshot, Version }
 import ./rehearsal { Rehearsal, Scene }
-import ./rush { Event, Rush }
+import ./rush { Rush }
 import ./script { Errand, Line, Script }
-import ./shopper { Wish }
+import ./shopper { Event, Wish }
 
 pub table Violation | message: LogLine {
   diverged          | "a backup's log differs from the primary's"
@@ -22,20 +22,20 @@ pub table Violation | message: LogLine {
 // `floor` is the oldest version of the cart that the request may end with.
 data OpenRequest { wish: Wish, floor: Version }
 
-pub fn check(rush: Rush) { check_run(rush.simulation.cluster, rush.history) }
+pub fn check(rush: Rush) { check_run(rush.simulation.cluster, rush.events) }
 
 pub fn check_rehearsal(script: Script, rehearsal: Rehearsal) {
   // A script has to pass all that a rush does.
   claim if succeeds { check_run returned _ }
 
-  check_run(rehearsal.stage.cluster, rehearsal.stage.history)
+  check_run(rehearsal.stage.cluster, rehearsal.stage.events)
   check_story(script.lines, rehearsal.story)
 }
 
-fn check_run(cluster: Cluster, history: [Event]) {
+fn check_run(cluster: Cluster, events: [Event]) {
   log = cluster.primary.ledger.log
   if cluster.backups.any(backup => backup.log != log) { fail Violation.diverged }
-  check_history(history, log)
+  check_events(events, log)
 }
 
 fn check_story(lines: [Line], story: [Scene]) {
@@ -58,13 +58,13 @@ fn by_shopper(errands: [Errand]) -> Map<Size, List<Errand>> {
   errands.group_by(errand => errand.shopper)
 }
 
-fn check_history(history: [Event], log: [Update]) {
+fn check_events(events: [Event], log: [Update]) {
   var unclaimed = versions_of(log)
   contents = contents_after_each(log)
 
   // The newest version of each cart that anyone has been told of, and each shopper's request.
   var told = Map<CartId, Version>(), open = Map<Size, OpenRequest>()
-  for event in history {
+  for event in events {
     match event {
       :began(shopper, wish) => {
         if open.has(shopper) { fail Violation.unanswered }
@@ -72,7 +72,7 @@ fn check_history(history: [Event], log: [Update]) {
         floor = if wish is :look(_) { newest } else { newest + 1 }
         open[shopper] = OpenRequest { wish, floor }
       }
-      :ended(outcome, _) => {
+      :ended(outcome) => {
         asked = open.swap_remove(outcome.request_id().shopper) else fail Violation.unasked
         if outcome.wish() != asked.wish { fail Violation.unasked }
 

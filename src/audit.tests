@@ -8,59 +8,59 @@ fn sent(update: Update) -> Event {
   :began(update.id.shopper, :change(update.cart, update.change))
 }
 
-fn acknowledged(update: Update) -> Event { :ended(:acknowledged(update, :fast), 1ms) }
+fn acknowledged(update: Update) -> Event { :ended(:acknowledged(update, :fast)) }
 fn done(update: Update) -> List<Event> { [sent(update), acknowledged(update)] }
 
 fn saw_scarves(count: u8, version: Version) -> List<Event> {
   var contents = Contents {}
   contents.apply(:add(:scarf, count))
   read = Read { id: RequestId { shopper: 9, number: 0 }, cart: scarf.cart }
-  [:began(9, :look(scarf.cart)), :ended(:seen(read, Snapshot { contents, version }), 1ms)]
+  [:began(9, :look(scarf.cart)), :ended(:seen(read, Snapshot { contents, version }))]
 }
 
 test "it notices a lost, repeated or invented update" {
-  check_history(done(scarf), [scarf])
-  expect check_history(done(scarf), []) fails :lost
-  expect check_history(done(scarf), [scarf, scarf]) fails :repeated
-  expect check_history(done(scarf), [scarf, sled]) fails :unacknowledged
+  check_events(done(scarf), [scarf])
+  expect check_events(done(scarf), []) fails :lost
+  expect check_events(done(scarf), [scarf, scarf]) fails :repeated
+  expect check_events(done(scarf), [scarf, sled]) fails :unacknowledged
 }
 
 test "updates may swap only if they overlap in time or are independent" {
-  check_history(
+  check_events(
     [sent(scarf), sent(cleared), acknowledged(scarf), acknowledged(cleared)],
     [cleared, scarf],
   )
-  check_history(done(scarf) + done(sled), [sled, scarf])
-  expect check_history(done(scarf) + done(cleared), [cleared, scarf]) fails :reordered
+  check_events(done(scarf) + done(sled), [sled, scarf])
+  expect check_events(done(scarf) + done(cleared), [cleared, scarf]) fails :reordered
 }
 
 test "it notices a stale read, and one that was taken back" {
-  check_history(saw_scarves(0, 0) + done(scarf) + saw_scarves(1, 1), [scarf])
-  expect check_history(done(scarf) + saw_scarves(0, 0), [scarf]) fails :reordered
-  expect check_history(done(scarf) + saw_scarves(2, 1), [scarf]) fails :misread
-  expect check_history(saw_scarves(1, each(0, 1)), []) fails :misread
+  check_events(saw_scarves(0, 0) + done(scarf) + saw_scarves(1, 1), [scarf])
+  expect check_events(done(scarf) + saw_scarves(0, 0), [scarf]) fails :reordered
+  expect check_events(done(scarf) + saw_scarves(2, 1), [scarf]) fails :misread
+  expect check_events(saw_scarves(1, each(0, 1)), []) fails :misread
 }
 
 test "it notices a read that goes back on an earlier one, or shows what nobody has sent yet" {
   went_back = [sent(scarf)] + saw_scarves(1, 1) + saw_scarves(0, 0) + [acknowledged(scarf)]
-  expect check_history(went_back, [scarf]) fails :reordered
-  expect check_history(saw_scarves(1, 1) + done(scarf), [scarf]) fails :reordered
+  expect check_events(went_back, [scarf]) fails :reordered
+  expect check_events(saw_scarves(1, 1) + done(scarf), [scarf]) fails :reordered
 }
 
 test "it notices an update that isn't what the shopper asked for" {
   wish: Wish =
     each(:change(sled.cart, scarf.change), :change(scarf.cart, :add(:scarf, 2)), :look(scarf.cart))
-  expect check_history([:began(0, wish), acknowledged(scarf)], [scarf]) fails :unasked
+  expect check_events([:began(0, wish), acknowledged(scarf)], [scarf]) fails :unasked
 }
 
 test "it notices a read of the wrong cart" {
-  expect check_history([:began(9, :look(sled.cart)), saw_scarves(0, 0)[1]], []) fails :unasked
+  expect check_events([:began(9, :look(sled.cart)), saw_scarves(0, 0)[1]], []) fails :unasked
 }
 
 test "each request has to get exactly one answer" {
-  expect check_history(done(scarf) + [acknowledged(scarf)], [scarf]) fails :unasked
-  expect check_history([sent(scarf)], []) fails :unanswered
-  expect check_history([sent(scarf)] + done(scarf), [scarf]) fails :unanswered
+  expect check_events(done(scarf) + [acknowledged(scarf)], [scarf]) fails :unasked
+  expect check_events([sent(scarf)], []) fails :unanswered
+  expect check_events([sent(scarf)] + done(scarf), [scarf]) fails :unanswered
 }
 
 test "it notices any one backup whose log differs" {
@@ -75,7 +75,7 @@ fn differing_backups(unfinished: Rush) -> List<Size> {
   cluster.backups.filter(each => each.log != cluster.primary.ledger.log).map(each => each.index)
 }
 
-test "where the logs agree, it goes on to the history" {
+test "where the logs agree, it goes on to the events" {
   var unfinished = Rush(Settings { updates: 0 })
   unfinished.step()
   expect check(unfinished) fails :unanswered

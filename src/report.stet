@@ -67,23 +67,14 @@ table label(route: Route) -> Str {
 
 fn request_table(rush: Rush) -> Text {
   var text = row("", ["count", "median", "slowest"])
-  for route in Route.all {
-    text += latency_row(
-      rush,
-      label(route),
-      outcome => outcome is :acknowledged(_, taken) and taken == route,
-    )
-  }
-
-  text + latency_row(rush, "Reads", outcome => outcome is :seen(_, _))
+  for route in Route.all { text += latency_row(rush, label(route), route) }
+  text + latency_row(rush, "Reads", none)
 }
 
-fn latency_row(rush: Rush, title: Str, is_counted: fn(Outcome) -> Bool) -> Text {
+fn latency_row(rush: Rush, title: Str, route: Route?) -> Text {
   var seconds = List<F64>()
-  for event in rush.history {
-    if event is :ended(outcome, latency) and is_counted(outcome) {
-      seconds.push(latency.float_seconds())
-    }
+  for timing in rush.timings {
+    if timing.route == route { seconds.push(timing.latency.float_seconds()) }
   }
 
   some([median, slowest]) =
@@ -100,8 +91,8 @@ fn in_ms(seconds: F64) -> Text { "{(seconds * 1000.0).to_fixed(1)} ms" }
 
 fn crash_list(rush: Rush) -> Text {
   var fast = Set<Update>()
-  for event in rush.history {
-    if event is :ended(:acknowledged(update, :fast), _) { fast.add(update) }
+  for event in rush.events {
+    if event is :ended(:acknowledged(update, :fast)) { fast.add(update) }
   }
 
   rush.crashes.map(crash => describe_crash(crash, fast)).join("\n")

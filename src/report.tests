@@ -50,8 +50,9 @@ test "each crash is reported with the carts that its own replacement recovered" 
 
 test "the median of two times lies halfway between them" {
   pair = rush.run(Settings { updates: 0, reads: 2, delays: 100 })
-  [_, _, :ended(_, first), :ended(_, second)] = pair.history else panic("the reads overlap")
+  expect pair.events is [_, _, :ended(_), :ended(_)]  // The reads overlap.
+  [first, second] = pair.timings.map(timing => timing.latency) else panic("there are two reads")
   halfway = (first + second).float_seconds() / 2.0
   expected = row("Reads", ["2", in_ms(halfway), in_ms(max(first, second).float_seconds())])
-  expect latency_row(pair, "Reads", _ => true) == expected
+  expect latency_row(pair, "Reads", none) == expected
 }

@@ -6,7 +6,7 @@ import ./cluster { Cluster }
 import ./messages { Node }
 import ./network { Faults, Percent }
 import ./primary { NodeCount, Replay }
-import ./shopper { Outcome, Wish }
+import ./shopper { Event, Route, Wish }
 import ./simulation { Simulation }
 
 const tick_length = 2ms
@@ -38,8 +38,8 @@ pub data Settings {
 
 pub Settings is cli.Cli { script as "--script FILE" }
 
-// What the shoppers experienced.
-pub type Event = began(shopper: Size, wish: Wish) | ended(outcome: Outcome, latency: Duration)
+// How long a request took. `route` is none for a read.
+pub data Timing { route: Route?, latency: Duration }
 
 // `recovery` is none if the replacement crashed too before it could serve.
 pub data Crash { at: Duration, recovery: Recovery? = none }
@@ -49,7 +49,8 @@ pub data Outage { node: Node, from: Duration, until: Duration }
 pub type Rush {
   pub readonly settings: Settings,
   pub readonly simulation: Simulation,
-  pub readonly history: List<Event> = [],
+  pub readonly events: List<Event> = [],
+  pub readonly timings: List<Timing> = [],
   pub readonly crashes: List<Crash> = [],
   pub readonly outages: List<Outage> = [],
   planned_crashes: List<Int>,
@@ -114,7 +115,7 @@ fn Rush.start_requests(edit self) {
     wish = @next_wish(cart)
     @simulation.begin(shopper, wish)
     @waiting_since[shopper] = @simulation.now()
-    @history.push(:began(shopper, wish))
+    @events.push(:began(shopper, wish))
   }
 }
 
@@ -178,7 +179,8 @@ fn Rush.run_tick(edit self) {
   while @simulation.next_outcome(deadline) is some(outcome) {
     began = @waiting_since.swap_remove(outcome.request_id().shopper)
       else panic("a request ends only once")
-    @history.push(:ended(outcome, @simulation.now() - began))
+    @timings.push(Timing { route: outcome.route(), latency: @simulation.now() - began })
+    @events.push(:ended(outcome))
   }
 }
 

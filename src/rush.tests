@@ -1,5 +1,3 @@
-import ./shopper { Route }
-
 const calm = Settings {
   updates: 300,
   reads: 50,
@@ -11,13 +9,7 @@ const calm = Settings {
 }
 
 fn Rush.latencies(self, wanted: Route) -> List<Duration> {
-  @history.filter_map(
-    event => if event is :ended(:acknowledged(_, route), latency) and route == wanted {
-      some(latency)
-    } else {
-      none
-    }
-  )
+  @timings.filter(timing => timing.route == wanted).map(timing => timing.latency)
 }
 
 test "independent updates all take one round trip" {
@@ -45,8 +37,8 @@ test "crashes leave updates to replay, and some interrupt a recovery" {
 test "the fast path comes back after a crash" {
   rush = run(Settings { ..calm, updates: 1000, reads: 0, carts: 1_000_000_000, crashes: 1 })
   expect rush.crashes[0].at < rush.simulation.now() - 100ms
-  expect rush.history.last_items(200)
-    .all(event => event is :began(_, _) | :ended(:acknowledged(_, :fast), _))
+  expect rush.events.last_items(200)
+    .all(event => event is :began(_, _) | :ended(:acknowledged(_, :fast)))
 }
 
 test "each of the network's faults has its own effect" {
@@ -75,6 +67,7 @@ test "a witness or a backup is down just when the rush says so" (seed: Int) {
 }
 
 test "the seed decides the rush" {
-  expect run(calm).history == run(calm).history
-  expect run(calm).history != run(Settings { ..calm, seed: 2 }).history
+  (first, again, other) = (run(calm), run(calm), run(Settings { ..calm, seed: 2 }))
+  expect first.events == again.events and first.timings == again.timings
+  expect first.events != other.events and first.timings != other.timings
 }

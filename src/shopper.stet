@@ -65,6 +65,14 @@ pub fn Outcome.wish(self) -> Wish {
   }
 }
 
+// This is none for a read.
+pub fn Outcome.route(self) -> Route? {
+  if self is :acknowledged(_, route) { route } else { none }
+}
+
+// What a shopper experiences. A rush or a script lists these in order, for the audit.
+pub type Event = began(shopper: Size, wish: Wish) | ended(Outcome)
+
 pub type Shopper {
   pub readonly index: Size,
   pub readonly witness_count: Size,

@@ -3,13 +3,12 @@
 import ./cart { CartId }
 import ./cluster { Cluster }
 import ./messages { Message, Node, Read }
-import ./rush { Event }
 import ./script { Incident, Link }
-import ./shopper { Outcome, Wish }
+import ./shopper { Event, Outcome, Wish }
 
 pub type Stage {
   pub readonly cluster: Cluster,
-  pub readonly history: List<Event> = [],
+  pub readonly events: List<Event> = [],
   in_flight: Deque<Message> = Deque(),
   down: Set<Node> = Set(),
   cuts: Set<Link> = Set(),
@@ -100,7 +99,7 @@ pub fn Stage.send(edit self, shopper: Size, wish: Wish) {
   }
 
   if @cluster.shoppers[shopper].task is :idle {
-    @history.push(:began(shopper, wish))
+    @events.push(:began(shopper, wish))
     @post(:shopper(shopper), @cluster.begin(shopper, wish))
     return
   }
@@ -153,7 +152,7 @@ pub fn Stage.next_outcome(edit self) -> Outcome? {
 
       @post(message.recipient(), reaction.sent)
       if reaction.outcome is some(outcome) {
-        @history.push(:ended(outcome, 0s))
+        @events.push(:ended(outcome))
         return outcome
       }
     } else if @can_primary_advance() {
