@@ -63,6 +63,7 @@ pub type Cluster {
     shopper.index == index and @history.admits_shopper(shopper)
   }
   claim @history.has_all(@acknowledged)
+  // An update that has begun is either acknowledged or still open, and never both.
   claim every update: Update {
     if @history.has(Request.of_update(update)) { @acknowledged.has(update) != @is_open(update) }
   }
@@ -279,15 +280,23 @@ pub fn Cluster.free(edit self, index: Size, cart: CartId) -> Bool {
   }
 
   update = @witnesses[index].held.get(cart) else return false
-  owner = update.id.shopper
-  if not @shoppers[owner].is_awaiting(update) {
+  if @is_acknowledged(update) {
     if not @outlives_witnesses(update) { return false }
     @unparked = proof_only(@unparked + [update])
   }
 
   @witnesses[index].free(cart)
-  @shoppers[owner].forget_stored(update, index)
+  @shoppers[update.id.shopper].forget_stored(update, index)
   true
+}
+
+// The list of acknowledgments exists only in proofs, so this asks the shopper. A shopper never
+// gives up on a request, so an update that it has sent and no longer awaits has been acknowledged.
+fn Cluster.is_acknowledged(self, update: Update) -> Bool {
+  proved require @history.has(Request.of_update(update))
+  claim result == @acknowledged.has(update)
+
+  not @shoppers[update.id.shopper].is_awaiting(update)
 }
 
 // Whether every backup has this update, as does the primary if it has taken a log. The primary may
@@ -298,6 +307,9 @@ fn Cluster.outlives_witnesses(self, update: Update) -> Bool {
       and (@primary.phase is :fetching_log or @primary.ledger.log.has(update)))
 
   if @primary.is_backed_up(update) { return true }
+
+  // Each backup's log begins with all that the primary counts as backed up. The update isn't in
+  // that part, so searching just the rest misses nothing, and keeps `free` quick after a long sale.
   @backups.all(backup => backup.log[@primary.backed_up..].has(update))
     and (@primary.phase is :fetching_log or @primary.ledger.version_of(update) is not none)
 }

@@ -251,7 +251,7 @@ pub fn Shopper.forget_stored(edit self, update: Update, witness: Size) {
     @has_heard(answer) == ((old self).has_heard(answer) and not is_void)
   }
 
-  if edit @task is :updating(attempt) and attempt.update == update {
+  if @is_awaiting(update) and edit @task is :updating(attempt) {
     attempt.stored_in[witness] = Epochs()
   }
 }
@@ -288,17 +288,19 @@ fn Attempt.hear(edit self, message: ToShopper) -> Outcome? {
   }
 
   match message {
-    :stored(update, epoch, witness) if update == @update => @stored_in[witness].add(epoch)
-    :executed(update, epoch) if update == @update => @executed_in.add(epoch)
+    // An answer can only complete its own epoch, so no other is checked.
+    :stored(update, epoch, witness) if update == @update => {
+      @stored_in[witness].add(epoch)
+      if @is_witnessed_in(epoch) { return :acknowledged(update, :fast) }
+    }
+    :executed(update, epoch) if update == @update => {
+      @executed_in.add(epoch)
+      if @is_witnessed_in(epoch) { return :acknowledged(update, :fast) }
+    }
     :conflicted(update) if update == @update => @has_conflicted = true
     :backed_up(update) if update == @update =>
       return :acknowledged(update, if @has_conflicted { :conflict } else { :fallback })
-    else => return none
-  }
-
-  // An answer can only complete its own epoch.
-  if message is :stored(_, epoch, _) | :executed(_, epoch) and @is_witnessed_in(epoch) {
-    return :acknowledged(@update, :fast)
+    else => {}
   }
 
   none
