@@ -1,22 +1,7 @@
 part of witness
 
-// In whatever order a witness's updates are replayed, every cart ends up the same.
-pub proof fn order_cannot_matter(
-  witness: Witness,
-  log: [Update],
-  shuffled: [Update],
-  cart: CartId,
-  item: Item,
-) {
-  spec held = witness.held.values()
-
-  require is_permutation(shuffled, held)
-
-  claim quantity_after(log + shuffled, cart, item) == quantity_after(log + held, cart, item)
-
-  independent_updates_commute(log, held, shuffled, cart, item)
-}
-
+// Updates of different carts leave every cart the same, in whatever order they're applied.
+// replay.stet cites this.
 pub proof fn independent_updates_commute(
   log: [Update],
   held: [Update],
