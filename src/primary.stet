@@ -374,6 +374,13 @@ fn Primary.release_again(self, witness: Size, held: [Update]) -> List<Message> {
   [:to_witness(witness, :release(@epoch, held.filter(update => @is_backed_up(update))))]
 }
 
+// Whether a read that arrived now would wait for the backups. A recovering primary ignores it.
+pub fn Primary.would_put_off(self, read: Read) -> Bool {
+  claim result == (@phase is :serving(_) and not @has_backed_up(read.cart))
+
+  @phase is :serving(_) and @ledger.snapshot(read.cart).version > @backed_up
+}
+
 pub fn Primary.is_backed_up(self, update: Update) -> Bool {
   @ledger.version_of(update) is some(version) and version <= @backed_up
 }

@@ -3,8 +3,11 @@
 import ./cart { CartId }
 import ./cluster { Cluster }
 import ./messages { Message, Node, Read }
+import ./primary { Primary }
 import ./script { Incident, Link }
-import ./shopper { Event, Outcome, Wish }
+import ./shopper { Event, Outcome, Shopper, Wish }
+
+part shortcuts/waiting_reads
 
 pub type Stage {
   pub readonly cluster: Cluster,
@@ -18,8 +21,7 @@ pub type Stage {
   is_release_due: Bool = false,  // Whether one of those may be up.
   // How many the primary had put off when its repeats were last dropped.
   distinct_replies: Size = 0,
-  // The reads that the primary has taken, and has yet to answer.
-  put_off: Set<Read> = Set(),
+  waiting_reads: WaitingReads = WaitingReads {},
 }
   claim every message in @in_flight { @cluster.admits(message) }
 
@@ -36,7 +38,7 @@ pub fn Stage.apply(edit self, incident: Incident) {
     :join(link) => @cuts.swap_remove(link)
     :crash => {
       @cluster.crash_primary()
-      @put_off.clear()
+      @waiting_reads.note_crash()
       for index in 0..@cluster.witnesses.size { @behind.add(index) }
       @is_release_due = true
     }
@@ -104,8 +106,7 @@ pub fn Stage.send(edit self, shopper: Size, wish: Wish) {
     return
   }
 
-  // The primary would keep one more answer for each change of the cart, and only one can count.
-  if @cluster.shoppers[shopper].task is :reading(read) and @put_off.has(read) { return }
+  if @waiting_reads.has_request_of(@cluster.shoppers[shopper]) { return }
 
   @post(:shopper(shopper), @cluster.resend(shopper))
 
@@ -143,13 +144,8 @@ pub fn Stage.next_outcome(edit self) -> Outcome? {
 
   loop {
     if @in_flight.pop_front() is some(message) {
+      @waiting_reads.note_arriving(message, @cluster.primary)
       reaction = @cluster.deliver(message)
-      if message is :to_primary(:show(read))
-          and reaction.sent.is_empty()
-          and @cluster.primary.phase is :serving(_) {
-        @put_off.add(read)
-      }
-
       @post(message.recipient(), reaction.sent)
       if reaction.outcome is some(outcome) {
         @events.push(:ended(outcome))
@@ -189,7 +185,7 @@ fn Stage.post(edit self, sender: Node, take messages: List<Message>) {
   proved require every message in messages { @cluster.admits(message) }
 
   for message in take messages {
-    if message is :to_shopper(:shown(read, _)) { @put_off.swap_remove(read) }
+    @waiting_reads.note_sent(message)
     if @reaches(sender, message.recipient()) {
       @in_flight.push_back(message)
     } else if message is :to_witness(index, :release(_, updates))
