@@ -7,7 +7,7 @@ import ./primary { Primary }
 import ./script { Incident, Link }
 import ./shopper { Event, Outcome, Shopper, Wish }
 
-part shortcuts/waiting_reads
+part shortcuts/releases, shortcuts/waiting_reads
 
 pub type Stage {
   pub readonly cluster: Cluster,
@@ -15,10 +15,7 @@ pub type Stage {
   in_flight: Deque<Message> = Deque(),
   down: Set<Node> = Set(),
   cuts: Set<Link> = Set(),
-  // The witnesses that may be frozen, unaware of a crash, or holding what's backed up. Only they
-  // ask for a release, since that takes time in proportion to all that they hold.
-  behind: Set<Size> = Set(),
-  is_release_due: Bool = false,  // Whether one of those may be up.
+  stragglers: Stragglers = Stragglers {},
   // How many the primary had put off when its repeats were last dropped.
   distinct_replies: Size = 0,
   waiting_reads: WaitingReads = WaitingReads {},
@@ -32,15 +29,14 @@ pub fn Stage.apply(edit self, incident: Incident) {
     :down(node) => @down.add(node)
     :up(node) => {
       @down.swap_remove(node)
-      @is_release_due = true
+      @stragglers.note_node_up()
     }
     :cut(link) => @cuts.add(link)
     :join(link) => @cuts.swap_remove(link)
     :crash => {
       @cluster.crash_primary()
       @waiting_reads.note_crash()
-      for index in 0..@cluster.witnesses.size { @behind.add(index) }
-      @is_release_due = true
+      @stragglers.note_crash(@cluster.witnesses.size)
     }
   }
 }
@@ -88,7 +84,7 @@ pub fn Stage.free(edit self, cart: CartId) -> Size {
 pub fn Stage.heal(edit self) {
   @down.clear()
   @cuts.clear()
-  @is_release_due = true
+  @stragglers.note_node_up()
 }
 
 // Begins a request for this wish, or resends it if the shopper has it open. An update goes to the
@@ -109,12 +105,7 @@ pub fn Stage.send(edit self, shopper: Size, wish: Wish) {
   if @waiting_reads.has_request_of(@cluster.shoppers[shopper]) { return }
 
   @post(:shopper(shopper), @cluster.resend(shopper))
-
-  // The witnesses will store an update again, though they have had its release, so another follows.
-  if @cluster.shoppers[shopper].task is :updating(attempt)
-      and @cluster.primary.is_backed_up(attempt.update) {
-    @post(:primary, @cluster.repeat_release(attempt.update))
-  }
+  @release_after_resend(shopper)
 
   // Every line resends all that waits, so repeats would fill memory during a long outage.
   if @cluster.primary.waiting.size > 2 * @distinct_replies {
@@ -153,11 +144,8 @@ pub fn Stage.next_outcome(edit self) -> Outcome? {
       }
     } else if @can_primary_advance() {
       @tick(:primary)
-    } else if @is_release_due and @cluster.primary.phase is :serving(_) {
-      @is_release_due = false
-      for index in 0..@cluster.witnesses.size {
-        if @is_up(:witness(index)) and @behind.swap_remove(index) { @tick(:witness(index)) }
-      }
+    } else if @can_stragglers_ask() {
+      @tick_stragglers()
     } else {
       return none
     }
@@ -188,9 +176,8 @@ fn Stage.post(edit self, sender: Node, take messages: List<Message>) {
     @waiting_reads.note_sent(message)
     if @reaches(sender, message.recipient()) {
       @in_flight.push_back(message)
-    } else if message is :to_witness(index, :release(_, updates))
-        and updates.any(update => @cluster.witnesses[index].holds(update)) {
-      @behind.add(index)
+    } else {
+      @stragglers.note_lost(message, @cluster)
     }
   }
 }
