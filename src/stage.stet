@@ -1,5 +1,8 @@
 // Runs a cluster with no clock. Messages arrive in the order that they were sent, unless their node
 // is down or their link is cut, and a server's timer fires only when there's work for it.
+//
+// Three shortcuts keep a long script quick and small. Each has a file in shortcuts/, which gives
+// its reason and is alone in touching its state. This file just tells them what happens.
 import ./cart { CartId }
 import ./cluster { Cluster }
 import ./messages { Message, Node, Read }
@@ -7,7 +10,7 @@ import ./primary { Primary }
 import ./script { Incident, Link }
 import ./shopper { Event, Outcome, Shopper, Wish }
 
-part shortcuts/releases, shortcuts/waiting_reads
+part shortcuts/pruning, shortcuts/releases, shortcuts/waiting_reads
 
 pub type Stage {
   pub readonly cluster: Cluster,
@@ -15,9 +18,9 @@ pub type Stage {
   in_flight: Deque<Message> = Deque(),
   down: Set<Node> = Set(),
   cuts: Set<Link> = Set(),
+  // The shortcuts
+  pruning: Pruning = Pruning {},
   stragglers: Stragglers = Stragglers {},
-  // How many the primary had put off when its repeats were last dropped.
-  distinct_replies: Size = 0,
   waiting_reads: WaitingReads = WaitingReads {},
 }
   claim every message in @in_flight { @cluster.admits(message) }
@@ -99,19 +102,17 @@ pub fn Stage.send(edit self, shopper: Size, wish: Wish) {
   if @cluster.shoppers[shopper].task is :idle {
     @events.push(:began(shopper, wish))
     @post(:shopper(shopper), @cluster.begin(shopper, wish))
-    return
+  } else {
+    @resend(shopper)
   }
+}
 
+// Resends a shopper's open request, unless it's a read that is already waiting at the primary.
+fn Stage.resend(edit self, shopper: Size) {
   if @waiting_reads.has_request_of(@cluster.shoppers[shopper]) { return }
-
   @post(:shopper(shopper), @cluster.resend(shopper))
   @release_after_resend(shopper)
-
-  // Every line resends all that waits, so repeats would fill memory during a long outage.
-  if @cluster.primary.waiting.size > 2 * @distinct_replies {
-    @cluster.drop_repeated_replies()
-    @distinct_replies = @cluster.primary.waiting.size
-  }
+  @prune_replies_if_doubled()
 }
 
 // Runs until a request ends, or else until the servers have finished all they can. Timers wait
@@ -169,6 +170,8 @@ fn Stage.tick(edit self, node: Node) {
   if @is_up(node) { @post(node, @cluster.tick(node)) }
 }
 
+// Puts each message in flight, or loses it if it can't reach its node. The shortcuts hear of what's
+// sent and what's lost.
 fn Stage.post(edit self, sender: Node, take messages: List<Message>) {
   proved require every message in messages { @cluster.admits(message) }
 
