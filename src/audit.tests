@@ -81,20 +81,20 @@ test "where the logs agree, it goes on to the events" {
   expect check(unfinished) fails :unanswered
 }
 
-type Few = Int where 1 <= it <= 5
-type Some = Int where 0 <= it <= 60
+type UpToFive = Int where 1 <= it <= 5
+type UpToSixty = Int where 0 <= it <= 60
 
 test "every rush ends, and passes the audit" (
   seed: Int,
-  updates: Some,
-  reads: Some,
-  shoppers: Few,
-  carts: Few,
-  witnesses: Few,
-  backups: Few,
-  crashes: Some,
-  outages: Some,
-  loss: Some,
+  updates: UpToSixty,
+  reads: UpToSixty,
+  shoppers: UpToFive,
+  carts: UpToFive,
+  witnesses: UpToFive,
+  backups: UpToFive,
+  crashes: UpToSixty,
+  outages: UpToSixty,
+  loss: UpToSixty,
   repeats: Percent,
   delays: Percent,
 ) {

@@ -2,6 +2,7 @@
 import random
 import ./cart { Change }
 import ./primary { Replay }
+import ./samples { FewServers }
 
 type Adversary {
   cluster: Cluster,
@@ -118,21 +119,6 @@ fn Adversary.act(edit self, edit rng: random.Rng) {
   }
 }
 
-type Few = Int where 1 <= it <= 3
-
-test "no schedule loses, repeats or reorders an update, or shows a stale or unsafe cart" (
-  seed: Int,
-  witnesses: Few,
-  backups: Few,
-) {
-  var adversary = Adversary { cluster: Cluster(witnesses, backups, 3) }, rng = random.new(seed)
-  for _ in 0..1500 {
-    adversary.act(edit rng)
-    adversary.check_survival()
-    adversary.check_order()
-  }
-}
-
 // A cart is only freed while no message is in flight, so those that are get lost.
 fn Adversary.free(edit self, index: Size, cart_id: Size) -> Bool {
   @in_flight.clear()
@@ -148,14 +134,35 @@ fn Adversary.free(edit self, index: Size, cart_id: Size) -> Bool {
   is_dropped
 }
 
-test "nor does one that frees carts" (seed: Int, witnesses: Few, backups: Few) {
+fn check_random_schedule(
+  seed: Int,
+  witnesses: FewServers,
+  backups: FewServers,
+  frees_carts: Bool = false,
+) {
   var adversary = Adversary { cluster: Cluster(witnesses, backups, 3) }, rng = random.new(seed)
   for _ in 0..1500 {
     adversary.act(edit rng)
-    if rng.chance(0.03) { _ = adversary.free(rng.below(witnesses), rng.below(3)) }
+    if frees_carts and rng.chance(0.03) { _ = adversary.free(rng.below(witnesses), rng.below(3)) }
     adversary.check_survival()
     adversary.check_order()
   }
+}
+
+test "without `free`, no schedule loses, repeats or reorders an update, or misleads a read" (
+  seed: Int,
+  witnesses: FewServers,
+  backups: FewServers,
+) {
+  check_random_schedule(seed, witnesses, backups)
+}
+
+test "with `free`, no schedule loses, repeats or reorders an update, or misleads a read" (
+  seed: Int,
+  witnesses: FewServers,
+  backups: FewServers,
+) {
+  check_random_schedule(seed, witnesses, backups, frees_carts: true)
 }
 
 fn Adversary.deliver_all(edit self, is_chosen: fn(Message) -> Bool) {
@@ -174,8 +181,8 @@ fn Adversary.relent(edit self) {
 
 test "once the faults stop, every request ends and every cart is fast again" (
   seed: Int,
-  witnesses: Few,
-  backups: Few,
+  witnesses: FewServers,
+  backups: FewServers,
 ) {
   var adversary = Adversary { cluster: Cluster(witnesses, backups, 3) }, rng = random.new(seed)
   for _ in 0..10 {

@@ -3,6 +3,7 @@ import ./audit
 import ./messages { Node }
 import ./model { Deed, Step }
 import ./report
+import ./samples { FewServers }
 
 fn story_of(lines: [Str]) -> List<Text> {
   rehearsed = run(script.parse(lines.join("\n"), 3, 2))
@@ -139,9 +140,12 @@ test "the answer of a witness that was down when a cart was freed still counts" 
   expect story[1..] == ["4: Cart 1 was freed at 2 witnesses.", "5: Ann add 1 sled 1: fast"]
 }
 
-type Few = Int where 1 <= it <= 3
-
-fn random_step(edit rng: random.Rng, witnesses: Few, backups: Few, shoppers: Size = 4) -> Step {
+fn random_step(
+  edit rng: random.Rng,
+  witnesses: FewServers,
+  backups: FewServers,
+  shoppers: Size = 4,
+) -> Step {
   (shopper, is_fault) = (rng.below(shoppers), rng.chance(0.4))
   witness = Node.witness(rng.below(witnesses))
   match rng.below(16) {
@@ -154,52 +158,57 @@ fn random_step(edit rng: random.Rng, witnesses: Few, backups: Few, shoppers: Siz
   }
 }
 
-test "every script ends, passes the audit and tells the model's story" (
-  seed: Int,
-  witnesses: Few,
-  backups: Few,
-) {
-  var rng = random.new(seed)
-  for _ in 0..10 {
-    steps = List.filled_by(rng.below(80), _ => random_step(edit rng, witnesses, backups))
-    check_against_model(steps, witnesses, backups)
-  }
+fn script_of(steps: [Step], witnesses: FewServers, backups: FewServers) -> Script {
+  script.parse(steps.map(step => step.words()).join("\n"), witnesses, backups)
 }
 
-test "so does every script that frees carts" (seed: Int, witnesses: Few, backups: Few) {
+fn check_random_scripts(
+  seed: Int,
+  witnesses: FewServers,
+  backups: FewServers,
+  frees_carts: Bool = false,
+) {
   var rng = random.new(seed)
   for _ in 0..10 {
     var steps = List<Step>()
     for _ in 0..rng.below(80) {
       steps.push(random_step(edit rng, witnesses, backups))
-      if rng.chance(0.3) { steps.push(:free(rng.below(3))) }
+      if frees_carts and rng.chance(0.3) { steps.push(:free(rng.below(3))) }
     }
 
-    check_against_model(steps, witnesses, backups)
+    written = script_of(steps, witnesses, backups)
+    finished = run(written)
+    audit.check_rehearsal(written, finished)
+    expect report.story(finished.story) == model.story(steps, witnesses, backups)
   }
 }
 
-fn script_of(steps: [Step], witnesses: Few, backups: Few) -> Script {
-  script.parse(steps.map(step => step.words()).join("\n"), witnesses, backups)
+test "every script without `free` ends, passes the audit and tells the model's story" (
+  seed: Int,
+  witnesses: FewServers,
+  backups: FewServers,
+) {
+  check_random_scripts(seed, witnesses, backups)
 }
 
-fn check_against_model(steps: [Step], witnesses: Few, backups: Few) {
-  written = script_of(steps, witnesses, backups)
-  finished = run(written)
-  audit.check_rehearsal(written, finished)
-  expect report.story(finished.story) == model.story(steps, witnesses, backups)
+test "every script with `free` ends, passes the audit and tells the model's story" (
+  seed: Int,
+  witnesses: FewServers,
+  backups: FewServers,
+) {
+  check_random_scripts(seed, witnesses, backups, frees_carts: true)
 }
 
 // Backup 0 stays down, while any other fault may come and go.
-fn random_outage(edit rng: random.Rng, witnesses: Few, backups: Few) -> List<Step> {
+fn random_outage(edit rng: random.Rng, witnesses: FewServers, backups: FewServers) -> List<Step> {
   steps = List.filled_by(150, _ => random_step(edit rng, witnesses, backups, shoppers: 100))
   [Step.set_down(:backup(0), true)] + steps.filter(step => step is not :set_down(:backup(0), _))
 }
 
 test "what the primary puts off grows no faster than the script's requests" (
   seed: Int,
-  witnesses: Few,
-  backups: Few,
+  witnesses: FewServers,
+  backups: FewServers,
 ) {
   var rng = random.new(seed)
   written = script_of(random_outage(edit rng, witnesses, backups), witnesses, backups)

@@ -1,5 +1,8 @@
-// Updates that the tests of several modules share.
+// What the tests of several modules share.
 import ./cart { Update }
+
+// How many witnesses, or how many backups, a generated cluster has.
+pub type FewServers = Int where 1 <= it <= 3
 
 pub const scarf = Update {
   id: cart.RequestId { shopper: 0, number: 0 },
