@@ -1,12 +1,36 @@
 import server/scenarios { CommandResult, run_command, write_file }
 
 const small = "--updates 40 --reads 10 --shoppers 4 --carts 12 --crashes 1 --outages 1"
-const verdict = "Audit passed: every update was kept exactly once, and no read was stale or undone."
 
-fn with_tool(scene: fn()) { scenarios.run(main, autostart: false, scene) }
+pub const verdict =
+  "Audit passed: every update was kept exactly once, and no read was stale or undone."
 
-test "it reports the fast updates and the recovered carts" with scenarios {
-  expected = """
+with scenarios
+
+// Runs the command on a simulated machine that has these files.
+pub fn run(arguments: Str, files: [(Str, [u8])] = []) -> CommandResult {
+  var ended = CommandResult {}
+  scenarios.run(main, autostart: false, () => {
+    for (name, contents) in files { write_file(name, contents) }
+    ended = run_command(arguments)
+  })
+
+  ended
+}
+
+pub fn rehearse(script: Str, options: Str = "") -> CommandResult {
+  run("--script sale.txt {options}", [("sale.txt", script)])
+}
+
+// How a run ends that prints this text and then passes its audit.
+pub fn passed_with(text: Str) -> CommandResult { CommandResult { stdout: "{text}\n\n{verdict}\n" } }
+
+pub fn refused_with(reason: Str) -> CommandResult {
+  CommandResult { exit_code: 2, stderr: "rush: {reason}\n" }
+}
+
+test "it reports the fast updates and the recovered carts" {
+  summary = """
     A rush of 158 ms with 4 shoppers, 12 carts, 3 witnesses, 3 backups (seed 1)
 
                                      count    median   slowest
@@ -23,46 +47,35 @@ test "it reports the fast updates and the recovered carts" with scenarios {
       cart 10 (remove candle): cocoa x2
 
     Backup 0 was down from 12 to 52 ms.
-
-    {verdict}
-
     """
-  with_tool(() => {
-    expect run_command(small) == CommandResult { stdout: expected }
-  })
+  expect run(small) == passed_with(summary)
 }
 
-test "the final carts are listed on request" with scenarios {
-  with_tool(() => {
-    (_, listed) = run_command("{small} --list-carts").stdout.cut_text("Final carts\n")
-    expect listed is some(text) and text.count("  cart ") == 11  // Nobody updated cart 11.
-    expect listed is some(text)
-      and text.ends_with("  cart 9: sled x1\n  cart 10: cocoa x5\n\n{verdict}\n")
-  })
+test "the final carts are listed on request" {
+  (_, listed) = run("{small} --list-carts").stdout.cut_text("Final carts\n")
+  expect listed is some(text) and text.count("  cart ") == 11  // Nobody updated cart 11.
+  expect listed is some(text)
+    and text.ends_with("  cart 9: sled x1\n  cart 10: cocoa x5\n\n{verdict}\n")
 }
 
-test "the report is of the rush that was asked for" with scenarios {
+test "the report is of the rush that was asked for" {
   options = "--seed 7 --shoppers 5 --carts 6 --witnesses 4 --backups 2 --updates 9 --outages 60"
-  with_tool(() => {
-    lines = run_command("{options} --reads 0").stdout.lines().map(line => "{line}")
-    expect lines[0].ends_with("with 5 shoppers, 6 carts, 4 witnesses, 2 backups (seed 7)")
+  lines = run("{options} --reads 0").stdout.lines().map(line => "{line}")
+  expect lines[0].ends_with("with 5 shoppers, 6 carts, 4 witnesses, 2 backups (seed 7)")
 
-    outages = lines.filter(line => line.contains(" was down"))
-    expect Set.of(outages.map(line => "{line.cut_text(" was down").0}")).keys().sorted()
-      == ["Backup 0", "Backup 1", "Witness 0", "Witness 1", "Witness 2", "Witness 3"]
-  })
+  outages = lines.filter(line => line.contains(" was down"))
+  expect Set.of(outages.map(line => "{line.cut_text(" was down").0}")).keys().sorted()
+    == ["Backup 0", "Backup 1", "Witness 0", "Witness 1", "Witness 2", "Witness 3"]
 }
 
-test "a rush may be empty" with scenarios {
-  with_tool(() => {
-    empty = run_command("--updates 0 --reads 0 --crashes 5")
-    expect empty.exit_code == 0
-    expect empty.stdout.contains("its replacement crashed while recovering")
-    expect empty.stdout.contains("found 0 updates there, and recovered 0 carts")
-  })
+test "a rush may be empty" {
+  empty = run("--updates 0 --reads 0 --crashes 5")
+  expect empty.exit_code == 0
+  expect empty.stdout.contains("its replacement crashed while recovering")
+  expect empty.stdout.contains("found 0 updates there, and recovered 0 carts")
 }
 
-test "settings that can't work are refused" with scenarios {
+test "settings that can't work are refused" {
   option = each(
     "--witnesses 0",
     "--backups 0",
@@ -72,11 +85,9 @@ test "settings that can't work are refused" with scenarios {
     "--loss 100",
     "--delays 101",
   )
-  with_tool(() => {
-    refused = run_command(option)
-    expect refused.exit_code == 2 and refused.stdout == ""
-    expect refused.stderr.contains(option.cut(' ').0)
-  })
+  refused = run(option)
+  expect refused.exit_code == 2 and refused.stdout == ""
+  expect refused.stderr.contains(option.cut(' ').0)
 }
 
 // No finished rush fails its audit, so this one stops before the backups have its first update.
@@ -86,7 +97,7 @@ fn conclude_too_soon() -> u8 {
   conclude(unfinished)
 }
 
-test "a failed audit exits with 1, and says why" with scenarios {
+test "a failed audit exits with 1, and says why" {
   scenarios.run(conclude_too_soon, autostart: false, () => {
     failed = run_command("")
     expect failed.exit_code == 1
@@ -95,13 +106,8 @@ test "a failed audit exits with 1, and says why" with scenarios {
   })
 }
 
-fn rehearse(source: Str, options: Str = "") -> CommandResult {
-  write_file("sale.txt", source)
-  run_command("--script sale.txt {options}")
-}
-
-test "while a backup is down, a script's shared cart waits and the others don't" with scenarios {
-  source = """
+test "while a backup is down, a script's shared cart waits and the others don't" {
+  script = """
     # A shared cart, while a backup is down
     Ann add 7 cocoa 2
     Ann  add\t7 cocoa 2   # the same again
@@ -116,7 +122,7 @@ test "while a backup is down, a script's shared cart waits and the others don't"
     Cy read 7
 
     """
-  expected = """
+  story = """
     2: Ann add 7 cocoa 2: fast
     3: Ann add 7 cocoa 2: fast
     6: Ann add 7 scarf 1: fast
@@ -132,17 +138,12 @@ test "while a backup is down, a script's shared cart waits and the others don't"
     Final carts
       cart 7: scarf x1
       cart 12: sled x255
-
-    {verdict}
-
     """
-  with_tool(() => {
-    expect rehearse(source, "--list-carts --seed 9 --loss 50") == CommandResult { stdout: expected }
-  })
+  expect rehearse(script, "--list-carts --seed 9 --loss 50") == passed_with(story)
 }
 
-test "a script's recovery waits for a backup, and then lists its carts" with scenarios {
-  source = """
+test "a script's recovery waits for a backup, and then lists its carts" {
+  script = """
     down backup 0
     Ann add 10 puzzle 1
     Bob add 2 candle 3
@@ -153,7 +154,7 @@ test "a script's recovery waits for a backup, and then lists its carts" with sce
     Di read 10
 
     """
-  expected = """
+  story = """
     2: Ann add 10 puzzle 1: fast
     3: Bob add 2 candle 3: fast
     4: Cy clear 10: waits
@@ -168,18 +169,12 @@ test "a script's recovery waits for a backup, and then lists its carts" with sce
     Final carts
       cart 2: candle x3
       cart 10: empty
-
-    {verdict}
-
     """
-  with_tool(() => {
-    expect rehearse(source, "--backups 1 --list-carts") == CommandResult { stdout: expected }
-  })
+  expect rehearse(script, "--backups 1 --list-carts") == passed_with(story)
 }
 
-test "an update that a cut kept from the primary is recovered, and takes effect once"
-    with scenarios {
-  source = """
+test "an update that a cut kept from the primary is recovered, and takes effect once" {
+  script = """
     cut Ann primary
     Ann add 1 mittens 2
     Bob add 1 cocoa 1
@@ -191,7 +186,7 @@ test "an update that a cut kept from the primary is recovered, and takes effect 
     Ann read 1
 
     """
-  expected = """
+  story = """
     2: Ann add 1 mittens 2: waits
     3: Bob add 1 cocoa 1: slow, after a conflict
     4: Bob read 1: cocoa x1
@@ -204,17 +199,12 @@ test "an update that a cut kept from the primary is recovered, and takes effect 
 
     Final carts
       cart 1: cocoa x1
-
-    {verdict}
-
     """
-  with_tool(() => {
-    expect rehearse(source, "--list-carts") == CommandResult { stdout: expected }
-  })
+  expect rehearse(script, "--list-carts") == passed_with(story)
 }
 
-test "a missing witness slows an update, and the end answers all that waits" with scenarios {
-  source = """
+test "a missing witness slows an update, and the end answers all that waits" {
+  script = """
     down witness 1
     Ann add 1 sled 1
     down backup 0
@@ -226,7 +216,7 @@ test "a missing witness slows an update, and the end answers all that waits" wit
     Bob read 2
 
     """
-  expected = """
+  story = """
     2: Ann add 1 sled 1: slow, after a missing answer
     5: Ann add 2 sled 1: waits
     6: Ann add 2 sled 1: fast
@@ -234,18 +224,12 @@ test "a missing witness slows an update, and the end answers all that waits" wit
     9: Bob read 2: waits
     end: Bob add 3 scarf 2: slow, after a missing answer
     end: Bob read 2: sled x1
-
-    {verdict}
-
     """
-  with_tool(() => {
-    expect rehearse(source) == CommandResult { stdout: expected }
-  })
+  expect rehearse(script) == passed_with(story)
 }
 
-test "a script's crash may interrupt a recovery, and a witness that's down is passed over"
-    with scenarios {
-  source = """
+test "a script's crash may interrupt a recovery, and a witness that's down is passed over" {
+  script = """
     down backup 0
     Ann add 4 cocoa 1
     down backup 1
@@ -261,7 +245,7 @@ test "a script's crash may interrupt a recovery, and a witness that's down is pa
     crash
 
     """
-  expected = """
+  story = """
     2: Ann add 4 cocoa 1: fast
     4: Bob add 5 scarf 1: fast
     6: Cy add 6 sled 1: waits
@@ -280,17 +264,12 @@ test "a script's crash may interrupt a recovery, and a witness that's down is pa
       cart 4: cocoa x1
       cart 5: scarf x1
       cart 6: sled x1
-
-    {verdict}
-
     """
-  with_tool(() => {
-    expect rehearse(source, "--backups 2 --list-carts") == CommandResult { stdout: expected }
-  })
+  expect rehearse(script, "--backups 2 --list-carts") == passed_with(story)
 }
 
-test "a script's recovery waits for a witness until the end" with scenarios {
-  source = """
+test "a script's recovery waits for a witness until the end" {
+  script = """
     Ann add 999999999999 candle 1
     down witness 0
     down witness 1
@@ -299,7 +278,7 @@ test "a script's recovery waits for a witness until the end" with scenarios {
     Ann read 999999999999
     Bob add 999999999999 cocoa 1
     """
-  expected = """
+  story = """
     1: Ann add 999999999999 candle 1: fast
     5: Ann clear 999999999999: waits
     6: Ann read 999999999999: waits
@@ -308,61 +287,39 @@ test "a script's recovery waits for a witness until the end" with scenarios {
     end: Ann clear 999999999999: fast
     end: Ann read 999999999999: empty
     end: Bob add 999999999999 cocoa 1: fast
-
-    {verdict}
-
     """
-  with_tool(() => {
-    expect rehearse(source, "--witnesses 2") == CommandResult { stdout: expected }
-  })
+  expect rehearse(script, "--witnesses 2") == passed_with(story)
 }
 
-test "an empty story has no blank line after it" with scenarios {
-  source = """
+test "an empty story has no blank line after it" {
+  script = """
     # Nothing happens
     up witness 0
     join Ann primary
 
     """
-  expected = """
-    Final carts
-
-    {verdict}
-
-    """
-  with_tool(() => {
-    expect rehearse(source, "--list-carts") == CommandResult { stdout: expected }
-  })
+  expect rehearse(script, "--list-carts") == passed_with("Final carts")
 }
 
-test "a bad line exits with 2 before any story" with scenarios {
-  source =
+test "a bad line exits with 2 before any story" {
+  script =
     "Ann add 1 cocoa 1\n\n# There are only backups 0 and 1\ndown backup 2\nAnn add 1 cocoa 0\n"
-  stderr =
-    "rush: line 4: there's no such backup: they're counted from 0, and --backups says how many\n"
-  with_tool(() => {
-    expect rehearse(source, "--backups 2") == CommandResult { exit_code: 2, stderr }
-  })
+  reason = "line 4: there's no such backup: they're counted from 0, and --backups says how many"
+  expect rehearse(script, "--backups 2") == refused_with(reason)
 }
 
-test "an unreadable script exits with 2" with scenarios {
-  with_tool(() => {
-    refused = run_command("--script missing.txt")
-    expect refused.exit_code == 2
-      and refused.stdout == ""
-      and refused.stderr.contains("missing.txt")
-  })
+test "an unreadable script exits with 2" {
+  refused = run("--script missing.txt")
+  expect refused.exit_code == 2 and refused.stdout == "" and refused.stderr.contains("missing.txt")
 }
 
-test "a rush's settings don't affect a script" with scenarios {
-  with_tool(() => {
-    expect rehearse("Ann clear 50\nBob read 50", "--shoppers 1 --carts 1 --crashes 9 --loss 100")
-      == CommandResult { stdout: "1: Ann clear 50: fast\n2: Bob read 50: empty\n\n{verdict}\n" }
-  })
+test "a rush's settings don't affect a script" {
+  expect rehearse("Ann clear 50\nBob read 50", "--shoppers 1 --carts 1 --crashes 9 --loss 100")
+    == passed_with("1: Ann clear 50: fast\n2: Bob read 50: empty")
 }
 
-test "freeing a cart that an offline shopper blocks makes it fast again" with scenarios {
-  source = """
+test "freeing a cart that an offline shopper blocks makes it fast again" {
+  script = """
     # Ann goes offline with her update parked
     cut Ann primary
     Ann add 12 cocoa 2
@@ -376,7 +333,7 @@ test "freeing a cart that an offline shopper blocks makes it fast again" with sc
     free 12
 
     """
-  expected = """
+  story = """
     3: Ann add 12 cocoa 2: waits
     7: Bob add 12 scarf 1: slow, after a conflict
     8: Cart 12 was freed at 3 witnesses.
@@ -387,17 +344,12 @@ test "freeing a cart that an offline shopper blocks makes it fast again" with sc
 
     Final carts
       cart 12: cocoa x2, scarf x1, sled x1
-
-    {verdict}
-
     """
-  with_tool(() => {
-    expect rehearse(source, "--list-carts") == CommandResult { stdout: expected }
-  })
+  expect rehearse(script, "--list-carts") == passed_with(story)
 }
 
-test "a shopper who still reaches the witnesses parks a freed update again" with scenarios {
-  source = """
+test "a shopper who still reaches the witnesses parks a freed update again" {
+  script = """
     # Ann still reaches the witnesses, so she parks it again
     cut Ann primary
     Ann add 7 cocoa 2
@@ -408,24 +360,19 @@ test "a shopper who still reaches the witnesses parks a freed update again" with
     Bob read 7
 
     """
-  expected = """
+  story = """
     3: Ann add 7 cocoa 2: waits
     4: Cart 7 was freed at 3 witnesses.
     5: Bob add 7 scarf 1: slow, after a conflict
     6: Cart 7 was freed at 3 witnesses.
     7: Ann add 7 cocoa 2: fast
     8: Bob read 7: cocoa x2, scarf x1
-
-    {verdict}
-
     """
-  with_tool(() => {
-    expect rehearse(source) == CommandResult { stdout: expected }
-  })
+  expect rehearse(script) == passed_with(story)
 }
 
-test "a witness that's down keeps its update when a cart is freed" with scenarios {
-  source = """
+test "a witness that's down keeps its update when a cart is freed" {
+  script = """
     cut Ann primary
     Ann clear 7
     cut Ann witness 0
@@ -439,7 +386,7 @@ test "a witness that's down keeps its update when a cart is freed" with scenario
     Bob read 7
 
     """
-  expected = """
+  story = """
     2: Ann clear 7: waits
     6: Cart 7 was freed at 1 witness.
     8: Bob add 7 scarf 1: slow, after a conflict
@@ -450,17 +397,12 @@ test "a witness that's down keeps its update when a cart is freed" with scenario
 
     Final carts
       cart 7: empty
-
-    {verdict}
-
     """
-  with_tool(() => {
-    expect rehearse(source, "--witnesses 2 --list-carts") == CommandResult { stdout: expected }
-  })
+  expect rehearse(script, "--witnesses 2 --list-carts") == passed_with(story)
 }
 
-test "a crash recovers another cart's parked update, and not the freed one" with scenarios {
-  source = """
+test "a crash recovers another cart's parked update, and not the freed one" {
+  script = """
     cut Ann primary
     cut Cy primary
     Ann add 1 candle 1
@@ -473,7 +415,7 @@ test "a crash recovers another cart's parked update, and not the freed one" with
     Bob read 2
 
     """
-  expected = """
+  story = """
     3: Ann add 1 candle 1: waits
     4: Cy add 2 puzzle 3: waits
     7: Cart 1 was freed at 1 witness.
@@ -487,17 +429,12 @@ test "a crash recovers another cart's parked update, and not the freed one" with
     Final carts
       cart 1: candle x1
       cart 2: puzzle x3
-
-    {verdict}
-
     """
-  with_tool(() => {
-    expect rehearse(source, "--witnesses 1 --list-carts") == CommandResult { stdout: expected }
-  })
+  expect rehearse(script, "--witnesses 1 --list-carts") == passed_with(story)
 }
 
-test "an update that waits behind a freed one ends fast in the same line" with scenarios {
-  source = """
+test "an update that waits behind a freed one ends fast in the same line" {
+  script = """
     cut Ann primary
     Ann remove 5 mittens
     cut Ann witness 0
@@ -506,7 +443,7 @@ test "an update that waits behind a freed one ends fast in the same line" with s
     free 5
 
     """
-  expected = """
+  story = """
     2: Ann remove 5 mittens: waits
     5: Bob add 5 mittens 4: waits
     6: Cart 5 was freed at 1 witness.
@@ -515,25 +452,19 @@ test "an update that waits behind a freed one ends fast in the same line" with s
 
     Final carts
       cart 5: empty
-
-    {verdict}
-
     """
-  with_tool(() => {
-    expect rehearse(source, "--witnesses 1 --backups 2 --list-carts")
-      == CommandResult { stdout: expected }
-  })
+  expect rehearse(script, "--witnesses 1 --backups 2 --list-carts") == passed_with(story)
 }
 
-test "a cart with nothing parked is freed at no witness, and Free is a shopper" with scenarios {
-  source = """
+test "a cart with nothing parked is freed at no witness, and Free is a shopper" {
+  script = """
     free 999999999999
     Free add 7 cocoa 1
       free\t007  # nothing is parked by now
     Free read 7
 
     """
-  expected = """
+  story = """
     1: Cart 999999999999 was freed at 0 witnesses.
     2: Free add 7 cocoa 1: fast
     3: Cart 7 was freed at 0 witnesses.
@@ -541,69 +472,51 @@ test "a cart with nothing parked is freed at no witness, and Free is a shopper" 
 
     Final carts
       cart 7: cocoa x1
-
-    {verdict}
-
     """
-  with_tool(() => {
-    expect rehearse(source, "--list-carts") == CommandResult { stdout: expected }
-  })
+  expect rehearse(script, "--list-carts") == passed_with(story)
 }
 
-test "a bad cart to free exits with 2 before any story" with scenarios {
-  stderr = "rush: line 2: a cart is a number from 0 to 999999999999\n"
-  with_tool(() => {
-    expect rehearse("free 0\nfree 1000000000000\nfree\n") == CommandResult { exit_code: 2, stderr }
-  })
+test "a bad cart to free exits with 2 before any story" {
+  reason = "line 2: a cart is a number from 0 to 999999999999"
+  expect rehearse("free 0\nfree 1000000000000\nfree\n") == refused_with(reason)
 }
 
-test "a value outside its option's range is refused beside a script too" with scenarios {
-  with_tool(() => {
-    refused = rehearse("Ann read 1\n", "--shoppers 0")
-    expect refused.exit_code == 2 and refused.stdout == "" and refused.stderr.contains("shoppers")
-  })
+test "a value outside its option's range is refused beside a script too" {
+  refused = rehearse("Ann read 1\n", "--shoppers 0")
+  expect refused.exit_code == 2 and refused.stdout == "" and refused.stderr.contains("shoppers")
 }
 
-test "a carriage return with no LF after it is refused, even in a comment" with scenarios {
-  (source, line) = each(
+test "a carriage return with no LF after it is refused, even in a comment" {
+  (script, line) = each(
     ("# c\rAnn add 1 sled 1\r", 1),
     ("down backup 0\r\n\r\nAnn add 1 sled 1 # and then\rcrash\nAnn read 1\nAnn add 1 sled 0\n", 3),
   )
-  stderr = "rush: line {line}: a carriage return has to be directly followed by a line feed\n"
-  with_tool(() => {
-    expect rehearse(source) == CommandResult { exit_code: 2, stderr }
-  })
+  reason = "line {line}: a carriage return has to be directly followed by a line feed"
+  expect rehearse(script) == refused_with(reason)
 }
 
-test "CR LF still ends a line, and a cut may name a shopper who makes no request" with scenarios {
-  source = "# CR LF is still a line end\r\ncut Anne primary # nobody of that name shops\r\n\r\n"
+test "CR LF still ends a line, and a cut may name a shopper who makes no request" {
+  script = "# CR LF is still a line end\r\ncut Anne primary # nobody of that name shops\r\n\r\n"
     + "Ann add 1 sled 1\r\nAnn read 1 # the last line has no end"
-  expected = """
+  story = """
     4: Ann add 1 sled 1: fast
     5: Ann read 1: sled x1
 
     Final carts
       cart 1: sled x1
-
-    {verdict}
-
     """
-  with_tool(() => {
-    expect rehearse(source, "--list-carts") == CommandResult { stdout: expected }
-  })
+  expect rehearse(script, "--list-carts") == passed_with(story)
 }
 
-test "a line of no known form is told every form" with scenarios {
-  stderr = "rush: line 1: expected NAME add CART ITEM COUNT, NAME remove CART ITEM, "
+test "a line of no known form is told every form" {
+  reason = "line 1: expected NAME add CART ITEM COUNT, NAME remove CART ITEM, "
     + "NAME clear CART, NAME read CART, down NODE, up NODE, cut NAME SERVER, join NAME SERVER, "
-    + "crash or free CART\n"
-  with_tool(() => {
-    expect rehearse("fre 1\n") == CommandResult { exit_code: 2, stderr }
-  })
+    + "crash or free CART"
+  expect rehearse("fre 1\n") == refused_with(reason)
 }
 
-test "each read of a busy cart shows it as it stood when the read was first sent" with scenarios {
-  source = """
+test "each read of a busy cart shows it as it stood when the read was first sent" {
+  script = """
     down backup 0
     S1 add 7 sled 1
     S2 read 7
@@ -613,7 +526,7 @@ test "each read of a busy cart shows it as it stood when the read was first sent
     S6 read 7
 
     """
-  expected = """
+  story = """
     2: S1 add 7 sled 1: fast
     3: S2 read 7: waits
     4: S3 add 7 sled 1: waits
@@ -628,17 +541,12 @@ test "each read of a busy cart shows it as it stood when the read was first sent
 
     Final carts
       cart 7: sled x3
-
-    {verdict}
-
     """
-  with_tool(() => {
-    expect rehearse(source, "--list-carts") == CommandResult { stdout: expected }
-  })
+  expect rehearse(script, "--list-carts") == passed_with(story)
 }
 
-test "an offline shopper's backed-up update doesn't block its cart" with scenarios {
-  source = """
+test "an offline shopper's backed-up update doesn't block its cart" {
+  script = """
     down backup 0
     cut Ann witness 0
     Ann add 0 sled 1
@@ -651,7 +559,7 @@ test "an offline shopper's backed-up update doesn't block its cart" with scenari
     crash
 
     """
-  expected = """
+  story = """
     3: Ann add 0 sled 1: waits
     7: Bob add 1 sled 1: fast
     8: Bob add 2 sled 1: fast
@@ -663,17 +571,12 @@ test "an offline shopper's backed-up update doesn't block its cart" with scenari
       cart 0: cocoa x1, sled x1
       cart 1: sled x1
       cart 2: sled x1
-
-    {verdict}
-
     """
-  with_tool(() => {
-    expect rehearse(source, "--list-carts") == CommandResult { stdout: expected }
-  })
+  expect rehearse(script, "--list-carts") == passed_with(story)
 }
 
-test "offline shoppers' updates block their carts only until a crash recovers them" with scenarios {
-  source = """
+test "offline shoppers' updates block their carts only until a crash recovers them" {
+  script = """
     cut S1 primary
     S1 add 1 sled 1
     cut S2 primary
@@ -687,7 +590,7 @@ test "offline shoppers' updates block their carts only until a crash recovers th
     Bob add 4 cocoa 1
 
     """
-  expected = """
+  story = """
     2: S1 add 1 sled 1: waits
     4: S2 add 2 sled 1: waits
     5: The replacement froze witness 1, found 2 updates there, and recovered 2 carts.
@@ -707,17 +610,12 @@ test "offline shoppers' updates block their carts only until a crash recovers th
       cart 2: sled x1
       cart 3: sled x1
       cart 4: cocoa x1, sled x1
-
-    {verdict}
-
     """
-  with_tool(() => {
-    expect rehearse(source, "--list-carts") == CommandResult { stdout: expected }
-  })
+  expect rehearse(script, "--list-carts") == passed_with(story)
 }
 
-test "updates that wait for a witness through several crashes still end fast" with scenarios {
-  source = """
+test "updates that wait for a witness through several crashes still end fast" {
+  script = """
     down backup 0
     down witness 2
     S1 add 1 sled 1
@@ -728,7 +626,7 @@ test "updates that wait for a witness through several crashes still end fast" wi
     up witness 2
 
     """
-  expected = """
+  story = """
     3: S1 add 1 sled 1: waits
     4: S2 add 2 sled 1: waits
     5: The replacement froze witness 1, found 2 updates there, and recovered 0 carts.
@@ -740,13 +638,8 @@ test "updates that wait for a witness through several crashes still end fast" wi
     Final carts
       cart 1: sled x1
       cart 2: sled x1
-
-    {verdict}
-
     """
-  with_tool(() => {
-    expect rehearse(source, "--list-carts") == CommandResult { stdout: expected }
-  })
+  expect rehearse(script, "--list-carts") == passed_with(story)
 }
 
 const readme: Str = embed "../README.md"
@@ -763,10 +656,8 @@ fn block_after(words: Str) -> Text {
   "{block.trim_end()}\n"
 }
 
-test "the README's script tells the story that's shown under it" with scenarios {
+test "the README's script tells the story that's shown under it" {
   options = "--backups 1 --list-carts"
-  with_tool(() => {
-    expect rehearse(block_after("With this in sale.txt,"), options)
-      == CommandResult { stdout: block_after("`tmp/main --script sale.txt {options}` prints") }
-  })
+  expect rehearse(block_after("With this in sale.txt,"), options)
+    == CommandResult { stdout: block_after("`tmp/main --script sale.txt {options}` prints") }
 }
