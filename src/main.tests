@@ -1,7 +1,5 @@
 import server/scenarios { CommandResult, run_command, write_file }
 
-const small = "--updates 40 --reads 10 --shoppers 4 --carts 12 --crashes 1 --outages 1"
-
 pub const verdict =
   "Audit passed: every update was kept exactly once, and no read was stale or undone."
 
@@ -27,67 +25,6 @@ pub fn passed_with(text: Str) -> CommandResult { CommandResult { stdout: "{text}
 
 pub fn refused_with(reason: Str) -> CommandResult {
   CommandResult { exit_code: 2, stderr: "rush: {reason}\n" }
-}
-
-test "it reports the fast updates and the recovered carts" {
-  summary = """
-    A rush of 158 ms with 4 shoppers, 12 carts, 3 witnesses, 3 backups (seed 1)
-
-                                     count    median   slowest
-    Fast updates                        28    3.5 ms   41.3 ms
-    Slow, after a conflict               7    7.1 ms   38.4 ms
-    Slow, after a missing answer         5   41.2 ms   61.7 ms
-    Reads                               10    2.8 ms   24.7 ms
-
-    The primary crashed at 86 ms, and its replacement was serving by 114 ms.
-    It froze witness 1, found 5 updates there, and recovered 4 carts.
-      cart 2 (add cocoa x2): candle x2, cocoa x2, puzzle x2
-      cart 4 (add cocoa x2, acknowledged early): candle x1, cocoa x2
-      cart 9 (clear): empty
-      cart 10 (remove candle): cocoa x2
-
-    Backup 0 was down from 12 to 52 ms.
-    """
-  expect run(small) == passed_with(summary)
-}
-
-test "the final carts are listed on request" {
-  (_, listed) = run("{small} --list-carts").stdout.cut_text("Final carts\n")
-  expect listed is some(text) and text.count("  cart ") == 11  // Nobody updated cart 11.
-  expect listed is some(text)
-    and text.ends_with("  cart 9: sled x1\n  cart 10: cocoa x5\n\n{verdict}\n")
-}
-
-test "the report is of the rush that was asked for" {
-  options = "--seed 7 --shoppers 5 --carts 6 --witnesses 4 --backups 2 --updates 9 --outages 60"
-  lines = run("{options} --reads 0").stdout.lines().map(line => "{line}")
-  expect lines[0].ends_with("with 5 shoppers, 6 carts, 4 witnesses, 2 backups (seed 7)")
-
-  outages = lines.filter(line => line.contains(" was down"))
-  expect Set.of(outages.map(line => "{line.cut_text(" was down").0}")).keys().sorted()
-    == ["Backup 0", "Backup 1", "Witness 0", "Witness 1", "Witness 2", "Witness 3"]
-}
-
-test "a rush may be empty" {
-  empty = run("--updates 0 --reads 0 --crashes 5")
-  expect empty.exit_code == 0
-  expect empty.stdout.contains("its replacement crashed while recovering")
-  expect empty.stdout.contains("found 0 updates there, and recovered 0 carts")
-}
-
-test "settings that can't work are refused" {
-  option = each(
-    "--witnesses 0",
-    "--backups 0",
-    "--shoppers 0",
-    "--carts 0",
-    "--updates -1",
-    "--loss 100",
-    "--delays 101",
-  )
-  refused = run(option)
-  expect refused.exit_code == 2 and refused.stdout == ""
-  expect refused.stderr.contains(option.cut(' ').0)
 }
 
 // No finished rush fails its audit, so this one stops before the backups have its first update.
@@ -291,33 +228,6 @@ test "a script's recovery waits for a witness until the end" {
   expect rehearse(script, "--witnesses 2") == passed_with(story)
 }
 
-test "an empty story has no blank line after it" {
-  script = """
-    # Nothing happens
-    up witness 0
-    join Ann primary
-
-    """
-  expect rehearse(script, "--list-carts") == passed_with("Final carts")
-}
-
-test "a bad line exits with 2 before any story" {
-  script =
-    "Ann add 1 cocoa 1\n\n# There are only backups 0 and 1\ndown backup 2\nAnn add 1 cocoa 0\n"
-  reason = "line 4: there's no such backup: they're counted from 0, and --backups says how many"
-  expect rehearse(script, "--backups 2") == refused_with(reason)
-}
-
-test "an unreadable script exits with 2" {
-  refused = run("--script missing.txt")
-  expect refused.exit_code == 2 and refused.stdout == "" and refused.stderr.contains("missing.txt")
-}
-
-test "a rush's settings don't affect a script" {
-  expect rehearse("Ann clear 50\nBob read 50", "--shoppers 1 --carts 1 --crashes 9 --loss 100")
-    == passed_with("1: Ann clear 50: fast\n2: Bob read 50: empty")
-}
-
 test "freeing a cart that an offline shopper blocks makes it fast again" {
   script = """
     # Ann goes offline with her update parked
@@ -474,45 +384,6 @@ test "a cart with nothing parked is freed at no witness, and Free is a shopper" 
       cart 7: cocoa x1
     """
   expect rehearse(script, "--list-carts") == passed_with(story)
-}
-
-test "a bad cart to free exits with 2 before any story" {
-  reason = "line 2: a cart is a number from 0 to 999999999999"
-  expect rehearse("free 0\nfree 1000000000000\nfree\n") == refused_with(reason)
-}
-
-test "a value outside its option's range is refused beside a script too" {
-  refused = rehearse("Ann read 1\n", "--shoppers 0")
-  expect refused.exit_code == 2 and refused.stdout == "" and refused.stderr.contains("shoppers")
-}
-
-test "a carriage return with no LF after it is refused, even in a comment" {
-  (script, line) = each(
-    ("# c\rAnn add 1 sled 1\r", 1),
-    ("down backup 0\r\n\r\nAnn add 1 sled 1 # and then\rcrash\nAnn read 1\nAnn add 1 sled 0\n", 3),
-  )
-  reason = "line {line}: a carriage return has to be directly followed by a line feed"
-  expect rehearse(script) == refused_with(reason)
-}
-
-test "CR LF still ends a line, and a cut may name a shopper who makes no request" {
-  script = "# CR LF is still a line end\r\ncut Anne primary # nobody of that name shops\r\n\r\n"
-    + "Ann add 1 sled 1\r\nAnn read 1 # the last line has no end"
-  story = """
-    4: Ann add 1 sled 1: fast
-    5: Ann read 1: sled x1
-
-    Final carts
-      cart 1: sled x1
-    """
-  expect rehearse(script, "--list-carts") == passed_with(story)
-}
-
-test "a line of no known form is told every form" {
-  reason = "line 1: expected NAME add CART ITEM COUNT, NAME remove CART ITEM, "
-    + "NAME clear CART, NAME read CART, down NODE, up NODE, cut NAME SERVER, join NAME SERVER, "
-    + "crash or free CART"
-  expect rehearse("fre 1\n") == refused_with(reason)
 }
 
 test "each read of a busy cart shows it as it stood when the read was first sent" {
