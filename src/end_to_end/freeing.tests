@@ -87,6 +87,65 @@ test "a witness that's down keeps its update when a cart is freed" {
   expect rehearse(script, "--witnesses 2 --list-carts") == passed_with(story)
 }
 
+test "an acknowledged update that a backup lacks isn't freed, before or after a crash" {
+  script = """
+    down backup 0
+    Ann add 4 cocoa 2
+    free 4
+    Bob add 4 scarf 1
+    down backup 1
+    crash
+    free 4
+    up backup 0
+    up backup 1
+    Bob read 4
+
+    """
+  story = """
+    2: Ann add 4 cocoa 2: fast
+    3: Cart 4 was freed at 0 witnesses.
+    4: Bob add 4 scarf 1: waits
+    7: Cart 4 was freed at 0 witnesses.
+    8: The replacement froze witness 1, found 1 update there, and recovered 1 cart.
+      cart 4 (add cocoa x2, acknowledged early): cocoa x2
+    9: Bob add 4 scarf 1: slow, after a conflict
+    10: Bob read 4: cocoa x2, scarf x1
+
+    Final carts
+      cart 4: cocoa x2, scarf x1
+    """
+  expect rehearse(script, "--backups 2 --list-carts") == passed_with(story)
+}
+
+test "after a cart is freed, only the answers of witnesses that kept the update count" {
+  script = """
+    cut Ann primary
+    Ann add 1 sled 1
+    cut Ann witness 1
+    free 1
+    join Ann primary
+    cut Bob primary
+    Bob add 2 sled 1
+    down witness 0
+    free 2
+    join Bob primary
+
+    """
+  story = """
+    2: Ann add 1 sled 1: waits
+    4: Cart 1 was freed at 3 witnesses.
+    5: Ann add 1 sled 1: slow, after a missing answer
+    7: Bob add 2 sled 1: waits
+    9: Cart 2 was freed at 2 witnesses.
+    10: Bob add 2 sled 1: fast
+
+    Final carts
+      cart 1: sled x1
+      cart 2: sled x1
+    """
+  expect rehearse(script, "--list-carts") == passed_with(story)
+}
+
 test "a crash recovers another cart's parked update, and not the freed one" {
   script = """
     cut Ann primary

@@ -70,6 +70,37 @@ test "each read of a busy cart shows it as it stood when the read was first sent
   expect rehearse(script, "--list-carts") == passed_with(story)
 }
 
+test "a waiting read whose answer is lost across a cut starts afresh after the join" {
+  script = """
+    down backup 0
+    Ann add 7 sled 1
+    Cy read 7
+    Ed read 7
+    down backup 1
+    Bob add 7 sled 1
+    Di add 7 sled 1
+    cut Cy primary
+    up backup 0
+    join Cy primary
+
+    """
+  story = """
+    2: Ann add 7 sled 1: fast
+    3: Cy read 7: waits
+    4: Ed read 7: waits
+    6: Bob add 7 sled 1: waits
+    7: Di add 7 sled 1: waits
+    9: Ed read 7: sled x1
+    9: Bob add 7 sled 1: fast
+    end: Cy read 7: sled x3
+    end: Di add 7 sled 1: slow, after a conflict
+
+    Final carts
+      cart 7: sled x3
+    """
+  expect rehearse(script, "--list-carts") == passed_with(story)
+}
+
 test "a missing witness slows an update, and the end answers all that waits" {
   script = """
     down witness 1
@@ -93,6 +124,32 @@ test "a missing witness slows an update, and the end answers all that waits" {
     end: Bob read 2: sled x1
     """
   expect rehearse(script) == passed_with(story)
+}
+
+test "a witness that missed a release or a crash catches up when it comes back" {
+  script = """
+    down backup 0
+    Ann add 3 candle 1
+    down witness 1
+    up backup 0
+    up witness 1
+    Bob add 3 puzzle 2
+    down witness 2
+    crash
+    up witness 2
+    Cy remove 3 candle
+
+    """
+  story = """
+    2: Ann add 3 candle 1: fast
+    6: Bob add 3 puzzle 2: fast
+    8: The replacement froze witness 1, found 0 updates there, and recovered 0 carts.
+    10: Cy remove 3 candle: fast
+
+    Final carts
+      cart 3: puzzle x2
+    """
+  expect rehearse(script, "--list-carts") == passed_with(story)
 }
 
 test "an offline shopper's backed-up update doesn't block its cart" {

@@ -32,6 +32,30 @@ test "CR LF still ends a line, and a cut may name a shopper who makes no request
   expect rehearse(script, "--list-carts") == passed_with(story)
 }
 
+test "a byte-order mark is skipped, a name's case matters, and numbers may have leading zeros" {
+  script = """
+    \u{feff}Ann add 007 mittens 02#a pair
+    ANN read 7
+    cut Ann primary
+    ANN clear 07
+    Ann read 7
+    free 0007
+
+    """
+  story = """
+    1: Ann add 007 mittens 02: fast
+    2: ANN read 7: mittens x2
+    4: ANN clear 07: fast
+    5: Ann read 7: waits
+    6: Cart 7 was freed at 0 witnesses.
+    end: Ann read 7: empty
+
+    Final carts
+      cart 7: empty
+    """
+  expect rehearse(script, "--list-carts") == passed_with(story)
+}
+
 test "a value outside its option's range is refused beside a script too" {
   refused = rehearse("Ann read 1\n", "--shoppers 0")
   expect refused.exit_code == 2 and refused.stdout == "" and refused.stderr.contains("shoppers")
