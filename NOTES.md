@@ -15,16 +15,11 @@ The first seven hold of a rush and of a script alike.
 
 ## Other rules
 - Neither a rush nor a script has a size limit.
-- Two updates of one cart always conflict, even if they name different items.
 - Only a crashed primary is replaced. It loses everything, though its messages may still arrive.
 - A witness or a backup misses only the messages that arrive while it's down. Those are lost for good, as are messages across a cut.
-- An update adds some of an item, removes an item or clears the cart. Any shopper may use any cart, and has one request open at a time.
-- "Backed up" means at every backup. While one is down, conflicts and reads of fresh updates wait, and independent updates stay fast.
-- "Fast" means acknowledged without waiting for backups, even if the update first had to be resent.
-- A slow update is reported as "after a conflict" if any node told its shopper of one. All others are "after a missing answer", including those whose answers came from under different primaries.
+- While a backup is down, independent updates stay fast.
 - A witness may release an update while its answer is still on the way. The answer counts all the same, since by then every backup has the update.
 - After a crash, updates take the slow path until the replacement reopens the witnesses. Every cart in the recovered log counts as not backed up until it's copied again.
-- An update that was never acknowledged may be recovered too.
 - A recovered cart is marked "acknowledged early" if its update was fast. In a rush that holds even if the acknowledgment came after the crash. In a script the acknowledgment has to come before the recovery, so one that follows it in the same line doesn't count.
 
 ### In a rush

@@ -1,14 +1,44 @@
 # Witnesses for fast orders
 
-A marketplace acknowledges independent cart updates in one round trip, by parking them at witnesses
-until the primary's backups catch up. This program has the rules for each node, and a command that
-runs them through a holiday rush with crashes, on a simulated network, or through a
-[script](#rehearse-a-sale) of your own.
+During a holiday sale, a marketplace has to answer each change to a shopping cart quickly, and must
+not lose it if a server crashes. Copying every change to spare servers before answering is safe, but
+slow. This program simulates a way to answer most changes in one round trip and still lose none.
+
+Use it to see how many changes are answered quickly, and what is recovered after a crash. It can run
+a random [rush](#run-a-rush) of shoppers, or [a script](#rehearse-a-sale) of your own. The servers
+and the network are simulated inside one process, so there is nothing to set up.
+
+## How it works
+There are four kinds of node.
+- A [**shopper**](src/shopper.stet) makes one request at a time, about any cart. A request is a read
+  of the cart or an **update**, which adds some of an item, removes an item or clears the cart.
+- The [**primary**](src/primary.stet) is the one server that keeps the carts. It puts the updates in
+  order, in a list called its log.
+- A [**backup**](src/backup.stet) keeps a copy of that log, which lags a little behind. An update is
+  **backed up** once every backup has it.
+- A [**witness**](src/witness.stet) holds updates, in no order, until they are backed up and the
+  primary **releases** them. An update that it holds is **parked** there. It parks at most one for
+  each cart, so their order can't matter.
+
+A shopper sends each update to the primary and to every witness at once. If they all accept it under
+the same primary, it's **acknowledged early**: the shopper counts it as done, without waiting for
+the backups. Otherwise it's acknowledged once it's backed up. Two updates of one cart **conflict**,
+even if they name different items, so the second has to wait unless the first is backed up. A read
+waits too, if its cart has an update that isn't backed up.
+
+When the primary crashes, a **replacement** takes one backup's log. It then **freezes** one witness,
+so that it accepts nothing more for now, and replays the parked updates that the log lacks. That's
+how an update that was acknowledged early survives. Only the primary ever loses what it has:
+shoppers don't crash, and a witness or a backup keeps its storage while it's down.
+
+## Run a rush
+Build the program, and then run a small rush with one crash of the primary and one outage, in which
+a witness or a backup is down for a while.
 
     stet build
     tmp/main --updates 40 --reads 10 --shoppers 4 --carts 12 --crashes 1 --outages 1
 
-prints
+It prints this report.
 
     A rush of 158 ms with 4 shoppers, 12 carts, 3 witnesses, 3 backups (seed 1)
 
@@ -29,15 +59,24 @@ prints
 
     Audit passed: every update was kept exactly once, and no read was stale or undone.
 
-A recovered cart had an update that the witness held and the backup lacked. It's shown as it stood
-just after the replay.
+The table sorts the updates into three kinds, and gives the simulated time that shoppers waited.
+- A **fast** update was acknowledged early, even if it first had to be resent. That's why the
+  slowest of them can take longer than a typical slow one.
+- An update that was **slow, after a conflict** waited for the backups, and some node had told its
+  shopper of another update of the same cart. Fewer carts or more shoppers mean more of these.
+- An update that was **slow, after a missing answer** waited for the backups too, but its shopper
+  heard of no conflict. An answer was lost or late, a server was down, or the answers came from
+  under different primaries.
+
+A recovered cart had an update that the witness held and the backup lacked. Its line gives that
+update in parentheses, and then the cart as it stood just after the replay. An update that was never
+acknowledged may be recovered too. The last line is the verdict of the
+[audit](#whats-checked-on-every-run), which checks what shoppers were told against the final log.
 
 `--seed` picks another rush, and `--list-carts` adds the final carts. `--loss`, `--repeats` and
-`--delays` set the network's faults, which are 1% each by default. `--help` lists the rest. The exit
-code is 1 if the audit fails, and 2 for a bad option. A million updates take about 4 seconds and
-550 MB. The log is never compacted, and each recovery copies all of it several times for each
-backup. Nothing limits memory: a rush that outgrows it exits with 102 if an allocation is refused,
-but the system may kill it first.
+`--delays` set the percentage of messages that are lost, repeated or held up, which is 1 for each by
+default. `--help` lists the rest. The exit code is 0 if the audit passes, 1 if it fails, and 2 for a
+bad option.
 
 ## Rehearse a sale
 `--script FILE` runs the same nodes through a written scenario, with no clock or random faults. Of
@@ -69,6 +108,9 @@ the other options, only `--witnesses`, `--backups` and `--list-carts` apply. Wit
 
     Audit passed: every update was kept exactly once, and no read was stale or undone.
 
+Each entry of this story begins with the number of the line that led to it. A request that can't be
+answered yet `waits`, and appears again when it's answered. A script can have these lines.
+
 | Line | Meaning |
 |-|-|
 | `NAME add CART ITEM COUNT`, `NAME remove CART ITEM`, `NAME clear CART` | A shopper updates a cart. |
@@ -93,7 +135,7 @@ the replacement takes the log of the lowest backup that's up, and freezes the fi
 up, going round from number K modulo their count. After the last line, every node comes up and every
 cut is joined, as a line called `end`.
 
-`free` clears a cart that's blocked by the parked update of a shopper who went offline. Its line
+`free` unblocks a cart whose parked update belongs to a shopper who went offline. Its line
 begins with an entry such as `7: Cart 12 was freed at 3 witnesses.`, which counts those that dropped
 an update. The request stays open and is resent as usual, so it may be parked again at once. It can
 still end fast, once those witnesses have stored it again. An acknowledged update stays parked, and
@@ -102,44 +144,47 @@ isn't counted, until every backup has it, since a crash could otherwise lose it.
 **A rehearsal that passes doesn't show that freeing a real cart is safe.** Here `free` sees every
 node, even one that's down, and reaches a shopper across a cut. Real servers can do neither.
 
-A long outage takes time in proportion to its square, since what waits is sent again after each line,
-and a backup that's down is sent all that it lacks.
+## Time and memory
+Times vary by machine, often by a factor of two or three, so take these as a rough guide.
 
-| Script | Time | Memory |
-|-|-:|-:|
-| A million updates without faults | 4 s | 1.4 GB |
-| The same, each by its own shopper | 4 s | 1.9 GB |
-| With a backup down, 50,000 fast updates, even if another shopper is offline | 1 s | 110 MB |
-| With a backup down, 200,000 fast updates | 20 s | 390 MB |
-| With a backup down, 8,000 shoppers who take turns to update and read one cart | 7 s | 20 MB |
-| With a backup down, 15,000 shoppers who update one cart | 50 s | 40 MB |
-| 4,000 shoppers who update while cut from the primary, with or without a crash | 6 s | 13 MB |
-| With a backup and any one witness down, 1,000 updates that wait through 1,500 crashes | 1 s | 13 MB |
+A rush of a million updates takes about 4 seconds and 550 MB. The log is never compacted, and each
+recovery copies all of it several times for each backup. Nothing limits memory: a run that outgrows
+it exits with 102 if an allocation is refused, but the system may kill it first.
 
-## How it works
-- A [shopper](src/shopper.stet) sends each update to the primary and every witness. It's acknowledged
-  early if they all accept it under the same primary, and otherwise once every backup has it.
-- A [witness](src/witness.stet) holds at most one update for each cart, until that is backed up
-  or a script frees the cart.
-- The [primary](src/primary.stet) orders the updates, and copies its log to the
-  [backups](src/backup.stet). An update or a read of a cart that isn't backed up waits.
-- A replacement primary takes one backup's log, freezes one witness, and replays what the log lacks.
+A script without faults takes time in proportion to its length. A long outage takes time in
+proportion to its square, since what waits is sent again after each line, and a backup that's down
+is sent all that it lacks. So to size a script, count the updates in its longest outage, and the
+shoppers who wait at the same time.
+
+| Script | Size | Time | Memory |
+|-|-:|-:|-:|
+| Updates without faults | 1,000,000 | 4 s | 1.4 to 1.9 GB |
+| Fast updates while a backup is down | 50,000 | 2 s | 110 MB |
+| | 200,000 | 50 s | 390 MB |
+| Shoppers who wait at the same time | 4,000 | 5 s | 11 MB |
+| | 15,000 | 45 s | 40 MB |
 
 ## What's proved
-These hold of the code that runs, in a rush or a script, for any number of nodes and crashes, however
-messages are lost, repeated or reordered. They assume that shoppers don't crash, and that witnesses
-and backups keep their storage while down. They say nothing of a step that panics. Reading the options
-and the script, and turning the results into text, is [only tested](#whats-only-tested). The main
-claims are in [cluster.stet](src/cluster.stet), and the reasons in [safety.stet](src/safety.stet) and
-[history.stet](src/history.stet).
+In short, it's proved that an acknowledged update survives any crash of the primary and takes effect
+exactly once, and that a read never shows what a crash could take back. That every request is
+answered in the end is only tested. `stet prove` checks the proofs, and `stet test --scripts` runs
+the tests.
+
+The rules below hold of the code that runs, in a rush or a script, for any number of nodes and
+crashes, however messages are lost, repeated or reordered. They assume that shoppers don't crash,
+and that witnesses and backups keep their storage while down. They say nothing of a step that
+panics. Reading the options and the script, and turning the results into text, is
+[only tested](#whats-only-tested). The main claims are in [cluster.stet](src/cluster.stet), and the
+reasons in [safety.stet](src/safety.stet) and [history.stet](src/history.stet).
 
 ### Updates, reads and crashes
 - An update is acknowledged early only when every witness has stored it, and still holds it unless
   every backup has it by then. Otherwise it's acknowledged only when every backup has it.
 - From then on it's always at every witness or at every backup, and whichever primary is serving has
   applied it exactly once.
-- Every update that's applied or acknowledged has the cart and the change that its shopper asked for,
-  and a read shows the cart that was asked for. Each request gets a new id, and is applied at most once.
+- Every update that's applied or acknowledged has the cart and the change that its shopper asked
+  for, and a read shows the cart that was asked for. Each request gets a new id, and is applied at
+  most once.
 - A request comes after every update of its cart that was acknowledged or backed up before it began:
   a read shows that update, and an update is applied on top of it.
 - A read shows only updates that every backup has and keeps. If the primary has applied an update of
@@ -167,7 +212,8 @@ ends, is only tested.
 The rules above hold with `free` because it sees every node, even one that's down or cut off, as real
 servers couldn't. It also needs no message to be in flight, which is checked on every call.
 - Each witness that's up drops its update of that cart, unless the update is acknowledged and a
-  recovery could still need it: some backup lacks it, or the log that a replacement has just taken does.
+  recovery could still need it: some backup lacks it, or the log that a replacement has just taken
+  does.
 - Other carts' updates and witnesses that are down are left alone, and every open request stays open.
 - The count is of just the witnesses that dropped an update.
 
@@ -188,13 +234,17 @@ script, it also checks that the story answers each request exactly once, and eac
 order written.
 
 ## What's only tested
+Tests try each of these, but nothing proves them.
 - Every request is answered in the end, no node panics, independent updates take one round trip on a
   sound network, and once faults stop, a recovery finishes and every cart is fast again.
-- The rush hands each wish and outcome on unchanged, between its own records and the cluster.
-- Reading the options and a script's lines, and acting on the node or the cart that a line names.
-- The workload, the outages, the network's fault rates and the audit.
-- Turning the results into text: the wording, a rush's counts and times, the final carts, which crash
-  a recovered cart is listed under, and whether it's marked "acknowledged early".
+- A rush hands each request and answer on unchanged, between its own records and the nodes.
+- The options and a script's lines are read correctly, and a line acts on the node or the cart that
+  it names.
+- A rush has the requests, the outages and the network faults that were asked for.
+- The audit notices each kind of violation.
+- The report and the story say what happened. That covers the wording, a rush's counts and times,
+  the final carts, which crash a recovered cart is listed under, and whether it's marked
+  "acknowledged early".
 - Every script ends. Its rounds, its choice of backup and witness, what it frees and its story agree
   with a [slow model](src/model.tests), on generated scripts.
 - A script that's accepted hides no line behind a carriage return.

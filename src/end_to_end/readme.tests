@@ -1,6 +1,6 @@
 // The README's examples run as shown.
 import server/scenarios { CommandResult }
-import ../main { rehearse }
+import ../main { rehearse, run }
 
 with scenarios
 
@@ -16,6 +16,12 @@ fn block_after(words: Str) -> Text {
   }
 
   "{block.trim_end()}\n"
+}
+
+test "the README's rush prints the report that's shown under it" {
+  commands = block_after("down for a while.")
+  options = commands.strip_prefix("stet build\ntmp/main ") else panic("it builds, and then runs")
+  expect run(options.trim()) == CommandResult { stdout: block_after("It prints this report.") }
 }
 
 test "the README's script tells the story that's shown under it" {
